@@ -1,7 +1,14 @@
 // A scenario, compiled to instructions for the simulated kernel.
 
+// A time since the kernel booted, or a length of time, in microseconds.
+pub type Micros = Int
+
+// Later than any rehearsal can end, since each of its lengths is at most 2^60.
+pub const endless: Micros = Int.max_value()
+
 pub type Address = u32
 pub type RoutineId = u32
+pub type ScriptId = u32
 
 pub type Version = old | new
 
@@ -10,3 +17,36 @@ pub type Bit = u8 where it < 64
 
 pub data Replacement { entry: Address, bit: Bit }
 pub data Routine { name: Text, entry: Address, replacement: Replacement? = none }
+pub data Script { name: Text, entry: Address }
+
+// A sleep is interruptible, and a block isn't.
+pub type Activity = run | sleep | block
+
+// A call is `enter`, the steps that are indented under it, and `leave`.
+pub type Instruction =
+  | enter(RoutineId)         // Pushes a frame, and goes to the routine's own code.
+  | resume                   // Ends that code, and goes back to just after the `enter`.
+  | leave                    // Pops the frame.
+  | spend(Activity, Micros)  // The time is positive, and may be `endless`.
+  | exit
+
+// A line of one of the scenario's files.
+pub data Place { file: u32, line: Size }
+
+pub data Program {
+  files: List<Text> = [],
+  routines: List<Routine> = [],
+  scripts: List<Script> = [],
+  boot_scripts: List<ScriptId> = [],  // Each of these has one task at time 0.
+  code: List<Instruction> = [],
+  places: List<Place> = [],  // Where each instruction came from.
+}
+
+// Something wrong with a scenario.
+pub data Mistake { place: Text, message: Text }
+
+pub fn Program.describe(self, place: Place) -> Text { "{@files[place.file]}:{place.line}" }
+
+pub fn Program.mistake(self, place: Place, message: Str) -> Mistake {
+  Mistake { place: @describe(place), message }
+}

@@ -1,0 +1,204 @@
+// Turns a scenario's text into a Program. README.md describes the format.
+import time
+import ./program {
+  Activity, Address, Bit, Instruction, Micros, Place, Program, Replacement, Routine, RoutineId,
+  Script, endless,
+}
+
+pub data Source { name: Text, text: Text }
+
+type Line { place: Place, indent: Size, words: List<Str> }
+
+// A line that's still taking the steps indented under it.
+type Block {
+  indent: Size,
+  place: Place,
+  caller: Caller,
+  closer: Instruction,
+  step_indent: Size? = none,
+}
+
+// Where a step runs, which decides what it may call.
+type Caller = outside | inside(RoutineId) | inside_replacement(RoutineId)
+
+type Compiler {
+  program: Program,
+  ids: Map<Text, RoutineId> = Map(),
+  edges: Set<(RoutineId, RoutineId)> = Set(),
+  added_edges: Set<(RoutineId, RoutineId)> = Set(),  // Those that only a replacement has.
+  defined: Set<RoutineId> = Set(),
+  task_names: Set<Text> = Set(),
+  replaced_count: Size = 0,
+  blocks: List<Block> = [],
+}
+
+// A routine that has no code of its own points at the `resume` that every program begins with.
+const no_code: Address = 0
+
+pub fn compile(sources: [Source]) -> Program {
+  var compiler = Compiler { program: Program { files: sources.map(source => source.name) } }
+  compiler.emit(:resume, Place { file: 0, line: 1 })
+
+  // The call graph is read first, so that files and sections can come in any order.
+  for file, source in sources {
+    compiler.each_line(u32(file), source.text, (edit reader, line) => reader.read_edges(line))
+  }
+
+  for file, source in sources {
+    compiler.each_line(u32(file), source.text, (edit reader, line) => reader.read_code(line))
+    compiler.close_blocks(0)
+  }
+
+  take compiler.program
+}
+
+// Visits each line that has more than a comment.
+fn Compiler.each_line<E>(edit self, file: u32, text: Str, visit: fn(edit Compiler, Line) fails E) {
+  for index, whole in text.trim_prefix("\u{feff}").lines() {
+    place = Place { file, line: index + 1 }
+    (code, _) = whole.cut('#')
+    if code.is_blank() { continue }
+    if not code.bytes.all(byte => byte is ' '..='~') {
+      fail @program.mistake(place, "only a comment may have tabs, or anything but plain ASCII")
+    }
+
+    indent = code.size - code.trim_start().size
+    visit(edit self, Line { place, indent, words: code.words().list() })
+  }
+}
+
+fn Compiler.read_edges(edit self, line: Line) {
+  if line.indent > 0 { return }
+  [keyword, name, ..] = line.words else return
+  if keyword is not "routine" | "replace" { return }
+  if line.words.size > 2 and (line.words[2] != "calls" or line.words.size == 3) {
+    fail @program.mistake(line.place, "expected `{keyword} NAME` or `{keyword} NAME calls NAME...`")
+  }
+
+  // A replacement may bring new helpers, but what it replaces has to be in the graph already.
+  caller: RoutineId? = if keyword == "routine" { @declare(name) } else { none }
+  for at in 3..line.words.size {
+    callee = @declare(line.words[at])
+    if caller is some(id) { @edges.add((id, callee)) }
+  }
+}
+
+fn Compiler.declare(edit self, name: Str) -> RoutineId {
+  if @ids.get(name) is some(id) { return id }
+  id = u32(@program.routines.size)
+  @program.routines.push(Routine { name, entry: no_code })
+  @ids[name] = id
+  id
+}
+
+fn Compiler.find(self, name: Str, place: Place) -> RoutineId {
+  @ids.get(name) else fail @program.mistake(place, "{name} isn't in the call graph")
+}
+
+fn Compiler.read_code(edit self, line: Line) {
+  @close_blocks(line.indent)
+  if line.indent == 0 { return @read_heading(line) }
+
+  edit block = @blocks.last()
+    else fail @program.mistake(line.place, "a step has to be under `routine`, `replace` or `task`")
+
+  if block.step_indent is some(indent) and indent != line.indent {
+    fail @program.mistake(line.place, "this doesn't line up with the steps above it")
+  }
+
+  block.step_indent = line.indent
+  caller = block.caller
+  @read_step(line, caller)
+}
+
+fn Compiler.read_heading(edit self, line: Line) {
+  place = line.place
+  match line.words {
+    ["routine", name, ..] => {
+      id = @find(name, place)
+      if not @defined.add(id) {
+        fail @program.mistake(place, "there's already a routine {name}")
+      }
+
+      @program.routines[id].entry = @next_address()
+      @open(line, :inside(id), :resume)
+    }
+    ["replace", name, ..] => {
+      id = @find(name, place)
+      if @program.routines[id].replacement is not none {
+        fail @program.mistake(place, "{name} is already replaced")
+      }
+
+      for at in 3..line.words.size { @added_edges.add((id, @find(line.words[at], place))) }
+      bit = Bit(@replaced_count % 64)
+      @program.routines[id].replacement = Replacement { entry: @next_address(), bit }
+      @replaced_count += 1
+      @open(line, :inside_replacement(id), :resume)
+    }
+    ["task", name] => {
+      if not @task_names.add(name) {
+        fail @program.mistake(place, "there's already a task {name}")
+      }
+
+      @program.boot_scripts.push(u32(@program.scripts.size))
+      @program.scripts.push(Script { name, entry: @next_address() })
+      @open(line, :outside, :exit)
+    }
+    else => fail @program.mistake(place, "expected `routine NAME`, `replace NAME` or `task NAME`")
+  }
+}
+
+fn Compiler.read_step(edit self, line: Line, caller: Caller) {
+  place = line.place
+  match line.words {
+    ["call", name] => {
+      callee = @find(name, place)
+      @check_edge(caller, callee, place)
+      @emit(:enter(callee), place)
+      @open(line, :inside(callee), :leave)
+    }
+    [word, length] if Activity.from_name(word) is some(activity) => {
+      @emit(:spend(activity, @read_length(length, place)), place)
+    }
+    else =>
+      fail @program.mistake(place, "expected `call NAME`, `run TIME`, `sleep TIME` or `block TIME`")
+  }
+}
+
+fn Compiler.check_edge(self, caller: Caller, callee: RoutineId, place: Place) {
+  id = match caller {
+    :outside => return
+    :inside_replacement(id) if @added_edges.has((id, callee)) => return
+    :inside(id) | :inside_replacement(id) => id
+  }
+
+  if not @edges.has((id, callee)) {
+    (from, to) = (@program.routines[id].name, @program.routines[callee].name)
+    fail @program.mistake(place, "the call graph has no call from {from} to {to}")
+  }
+}
+
+fn Compiler.read_length(self, word: Str, place: Place) -> Micros {
+  if word == "forever" { return endless }
+  if time.parse_duration(word) is some(length) and length > 0s { return length.micros() }
+  fail @program.mistake(place, "expected a time of 1us or more, such as 20ms, or `forever`")
+}
+
+fn Compiler.open(edit self, line: Line, caller: Caller, closer: Instruction) {
+  @blocks.push(Block { indent: line.indent, place: line.place, caller, closer })
+}
+
+// Ends the blocks that a line with this indent is outside of.
+fn Compiler.close_blocks(edit self, indent: Size) {
+  while @blocks.last() is some(block) and block.indent >= indent {
+    @emit(block.closer, block.place)
+    _ = @blocks.pop()
+  }
+}
+
+fn Compiler.next_address(self) -> Address { u32(@program.code.size) }
+
+fn Compiler.emit(edit self, instruction: Instruction, place: Place) {
+  @program.code.push(instruction)
+  @program.places.push(place)
+}

@@ -1,0 +1,77 @@
+import ./helpers { program_of }
+import ./program { Mistake }
+
+fn mistake_in(text: Str) -> Text {
+  _ = program_of(text) catch Mistake(mistake) { return "{mistake.place}: {mistake.message}" }
+  "no mistake"
+}
+
+test "a scenario compiles, in any order and from several files" {
+  tasks = "task t\r\n  call a  # é\r\n\r\n    call b\r\n      sleep 2s\r\n  block forever"
+  kernel = "\u{feff}replace a calls c\n call c\nroutine a calls b\n   run 5us\n"
+  compiled = compile([Source { name: "t", text: tasks }, Source { name: "k", text: kernel }])
+  expect compiled.code == [
+    :resume,
+    :enter(1),
+    :enter(2),
+    :spend(:sleep, 2_000_000),
+    :leave,
+    :leave,
+    :spend(:block, endless),
+    :exit,
+    :enter(0),
+    :leave,
+    :resume,
+    :spend(:run, 5),
+    :resume,
+  ]
+  expect compiled.routines == [
+    Routine { name: "c", entry: 0 },
+    Routine { name: "a", entry: 11, replacement: Replacement { entry: 8, bit: 0 } },
+    Routine { name: "b", entry: 0 },
+  ]
+  expect compiled.describe(compiled.places[3]) == "t:5"
+  expect compiled.describe(compiled.places[11]) == "k:4"
+}
+
+test "every call has to follow the call graph" {
+  expect mistake_in("task t\n call a") == "s:2: a isn't in the call graph"
+  expect mistake_in("replace a") == "s:1: a isn't in the call graph"
+  expect mistake_in("routine a calls b\ntask t\n call b\n  call a")
+    == "s:4: the call graph has no call from b to a"
+
+  // A call that the patch adds isn't open to the old code, or to a script, which runs on both.
+  patched = "replace a calls b\n call b\nroutine a\n"
+  expect mistake_in(patched) == "no mistake"
+  expect mistake_in(patched + " call b") == "s:4: the call graph has no call from a to b"
+  expect mistake_in(patched + "task t\n call a\n  call b")
+    == "s:6: the call graph has no call from a to b"
+}
+
+test "nothing is declared twice" {
+  expect mistake_in("routine a\nroutine a") == "s:2: there's already a routine a"
+  expect mistake_in("routine a\nreplace a\nreplace a") == "s:3: a is already replaced"
+  expect mistake_in("task t\ntask t") == "s:2: there's already a task t"
+}
+
+test "a time is positive, and has a unit" {
+  length = each("0s", "-1s", "5", "1ns", "soon", "99999999999999999999s")
+  expect mistake_in("task t\n run {length}")
+    == "s:2: expected a time of 1us or more, such as 20ms, or `forever`"
+}
+
+test "a malformed line is refused" {
+  expect mistake_in(" run 1s") == "s:1: a step has to be under `routine`, `replace` or `task`"
+  expect mistake_in("task t\n run 1s\n  run 1s")
+    == "s:3: this doesn't line up with the steps above it"
+  expect mistake_in("task t\n\trun 1s")
+    == "s:2: only a comment may have tabs, or anything but plain ASCII"
+  expect mistake_in("task") == "s:1: expected `routine NAME`, `replace NAME` or `task NAME`"
+  expect mistake_in("routine a b") == "s:1: expected `routine NAME` or `routine NAME calls NAME...`"
+  expect mistake_in("task t\n nap 1s").starts_with("s:2: expected `call NAME`")
+}
+
+test "a block ends with its file" {
+  sources = [Source { name: "a", text: "task t" }, Source { name: "b", text: " run 1s" }]
+  expect compile(sources) fails Mistake { place: "b:1", .. }
+}
