@@ -73,13 +73,9 @@ pub fn Stack.leave(edit self) {
   @mask = frame.mask_below
 }
 
-// Moves the task to a version if it's safe to, and returns whether it was.
-pub fn Stack.switch_to(edit self, target: Version) -> Bool {
-  claim result == every frame in @frames { frame.version is none }
-  claim @version == if result { target } else { old @version }
-  claim @frames == old @frames
+pub fn Stack.switch_to(edit self, target: Version) {
+  proved require every frame in @frames { frame.version is none }
+  claim @version == target and @frames == old @frames
 
-  if not @is_safe() { return false }
   @version = target
-  true
 }

@@ -12,11 +12,12 @@ fn Stack.call(edit self, id: RoutineId) -> Address { @enter(id, routines[id], 0)
 test "a task runs the old code until it has switched" {
   var stack = Stack.new()
   expect stack.call(2) == 30 and stack.call(0) == 10
-  expect not stack.switch_to(:new)
+  expect not stack.is_safe()
   expect stack.call(1) == 20
   stack.leave()
   stack.leave()
-  expect stack.switch_to(:new)
+  expect stack.is_safe()
+  stack.switch_to(:new)
   expect stack.call(0) == 11 and stack.call(2) == 30
 }
 

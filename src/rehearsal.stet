@@ -1,0 +1,88 @@
+// Runs a kernel up to the patch, and then moves its tasks over.
+//
+// Tasks don't wait for each other, so there's no queue of events. Each task in turn is run through
+// a whole phase, and one that has switched is left where it is. The transition ends at the latest
+// time at which a task left the code that's being replaced.
+import ./kernel { Kernel }
+import ./program { Micros, Program, Version }
+import ./task { Task }
+
+pub data Plan { patch_at: Micros = 0, limit: Micros }
+
+// What happened to the tasks that had to move.
+pub data Tally {
+  at_start: Size = 0,
+  switched_at_once: Size = 0,
+  switched_later: Size = 0,
+  exited: Size = 0,
+}
+
+pub data Transition {
+  target: Version,
+  start: Micros,
+  end: Micros,  // When the last task left, or else when time ran out.
+  tally: Tally,
+  is_released: Bool = false,
+  holdouts: List<Task> = [],
+}
+
+pub fn rehearse(program: Program, plan: Plan) -> Transition {
+  var kernel = Kernel.boot(program)
+  advance(edit kernel, program, plan.patch_at)
+  transition(edit kernel, program, :new, plan.patch_at, plan.patch_at + plan.limit)
+}
+
+// Runs every task up to a time, and switches none.
+fn advance(edit kernel: Kernel, program: Program, until: Micros) {
+  // Going backward means that a removal only moves a task that has had its turn.
+  for index in reverse 0..kernel.tasks.size {
+    if kernel.run(index, program, false, until) == :exited { kernel.remove(index) }
+  }
+}
+
+fn transition(
+  edit kernel: Kernel,
+  program: Program,
+  target: Version,
+  start: Micros,
+  deadline: Micros,
+) -> Transition {
+  proved require kernel.released is none
+
+  kernel.aim_at(target)
+  var record = Transition { target, start, end: start, tally: Tally { at_start: kernel.pending() } }
+  for index in reverse 0..kernel.tasks.size {
+    if kernel.tasks[index].stack.version == target { continue }
+    if kernel.tasks[index].stack.is_safe() {
+      kernel.switch(index)
+      record.tally.switched_at_once += 1
+    } else {
+      follow(edit kernel, program, index, deadline, edit record)
+    }
+  }
+
+  record.is_released = kernel.try_release()
+  if not record.is_released { record.end = deadline }
+  record.holdouts = kernel.tasks.filter(each => each.stack.version != target)
+  record
+}
+
+// Runs a pending task until it switches or exits, or time runs out.
+fn follow(
+  edit kernel: Kernel,
+  program: Program,
+  index: Size,
+  deadline: Micros,
+  edit record: Transition,
+) {
+  pause = kernel.run(index, program, true, deadline)
+  if pause == :out_of_time { return }
+  record.end = max(record.end, kernel.tasks[index].clock)
+  if pause == :exited {
+    kernel.remove(index)
+    record.tally.exited += 1
+  } else {
+    kernel.switch(index)
+    record.tally.switched_later += 1
+  }
+}

@@ -1,0 +1,54 @@
+import ./helpers { program_of }
+
+const second = 1_000_000
+const graph = "routine sys calls read other\nroutine read calls wait read\nreplace read\n"
+
+// Rehearses a patch of `read`.
+fn patching(tasks: Str, plan: Plan = Plan { limit: 60 * second }) -> Transition {
+  rehearse(program_of(graph + tasks), plan)
+}
+
+test "a task that isn't in a replaced routine switches at once, even if it's blocked" {
+  patch = patching("task a\n call sys\n  call other\n   block forever")
+  expect patch.is_released and patch.end == 0
+  expect patch.tally == Tally { at_start: 1, switched_at_once: 1 }
+}
+
+test "the patch finishes when the last task leaves its outermost replaced routine" {
+  patch = patching("""
+    task a
+      call sys
+        call read
+          call read
+            block 2s
+          run 3s
+        run 50s
+    task b
+      call read
+        run 4s
+    """)
+  expect patch.is_released and patch.end == 5 * second
+  expect patch.tally == Tally { at_start: 2, switched_later: 2 }
+}
+
+test "a task that's still inside at the limit is a holdout, and the old code is kept" {
+  expect patching("task a\n call read\n  block 60s").is_released
+
+  patch = patching("task a\n call read\n  call wait\n   block {each("60.000001s", "forever")}")
+  expect not patch.is_released and patch.end == 60 * second
+  expect patch.holdouts.map(held => held.stack.frames.map(frame => frame.version)) == [[:old, none]]
+}
+
+test "steps that are due when the patch is applied come before it" {
+  tasks = "task a\n run 1s\n call read\n  run 1s\ntask b\n run 1s"
+  expect patching(tasks, Plan { patch_at: second - 1, limit: second }).end == second - 1
+
+  patch = patching(tasks, Plan { patch_at: second, limit: second })
+  expect patch.end == 2 * second and patch.tally == Tally { at_start: 1, switched_later: 1 }
+}
+
+test "a pending task runs the old code of a routine that it enters" {
+  scenario = "routine a calls b\nroutine b\n run 7s\nreplace a\nreplace b\n run 1s\n"
+  tasks = "task t\n call a\n  run 1s\n  call b"
+  expect rehearse(program_of(scenario + tasks), Plan { limit: 60 * second }).end == 8 * second
+}

@@ -1,0 +1,54 @@
+// One task, and the interpreter that runs it. Each task keeps its own clock.
+import ./program { Address, Micros, Program, ScriptId, Version, endless }
+import ./stack { Stack }
+
+pub type Task {
+  pub readonly script: ScriptId,
+  pub readonly stack: Stack,
+  pub readonly clock: Micros = 0,            // When it will take its next step.
+  pub readonly last_spend: Address? = none,  // Its latest run, sleep or block.
+  next: Address,
+}
+
+// Why a task stopped running.
+pub type Pause = out_of_time | safe | exited
+
+pub fn Task.new(program: Program, script: ScriptId) -> Task {
+  claim result.stack.version == :old
+
+  Task { script, stack: Stack.new(), next: program.scripts[script].entry }
+}
+
+pub fn Task.switch_to(edit self, target: Version) {
+  proved require @stack.is_safe()
+  claim @stack.version == target
+
+  @stack.switch_to(target)
+}
+
+// Takes each step that's due by `until`. A task that isn't on `target` stops as soon as it's safe.
+pub fn Task.run(edit self, program: Program, target: Version?, until: Micros) -> Pause {
+  claim @stack.version == old @stack.version
+  claim if result == :safe { @stack.is_safe() }
+
+  is_pending = target is not none and target != @stack.version
+  while @clock <= until {
+    at = @next
+    @next += 1
+    match program.code[at] {
+      :enter(id) => @next = @stack.enter(id, program.routines[id], @next)
+      :resume => @next = @stack.frames[@stack.frames.size - 1].return_to
+      :leave => {
+        @stack.leave()
+        if is_pending and @stack.is_safe() { return :safe }
+      }
+      :spend(_, length) => {
+        @last_spend = at
+        @clock = if length == endless { endless } else { @clock + length }
+      }
+      :exit => return :exited
+    }
+  }
+
+  :out_of_time
+}
