@@ -1,8 +1,9 @@
 // Turns a scenario's text into a Program. README.md describes the format.
 import time
+import ./progress
 import ./program {
-  Activity, Address, Bit, Instruction, Micros, Place, Program, Replacement, Routine, RoutineId,
-  Script, endless,
+  Activity, Address, Bit, Instruction, Micros, Passes, Place, Program, Replacement, Routine,
+  RoutineId, Script, endless,
 }
 
 pub data Source { name: Text, text: Text }
@@ -49,6 +50,7 @@ pub fn compile(sources: [Source]) -> Program {
     compiler.close_blocks(0)
   }
 
+  progress.check(compiler.program)
   take compiler.program
 }
 
@@ -157,11 +159,17 @@ fn Compiler.read_step(edit self, line: Line, caller: Caller) {
       @emit(:enter(callee), place)
       @open(line, :inside(callee), :leave)
     }
+    ["repeat", count] => {
+      @emit(:repeat(@read_passes(count, place)), place)
+      @open(line, caller, :again)
+    }
     [word, length] if Activity.from_name(word) is some(activity) => {
       @emit(:spend(activity, @read_length(length, place)), place)
     }
-    else =>
-      fail @program.mistake(place, "expected `call NAME`, `run TIME`, `sleep TIME` or `block TIME`")
+    else => fail @program.mistake(
+      place,
+      "expected `call NAME`, `repeat COUNT`, `run TIME`, `sleep TIME` or `block TIME`",
+    )
   }
 }
 
@@ -182,6 +190,12 @@ fn Compiler.read_length(self, word: Str, place: Place) -> Micros {
   if word == "forever" { return endless }
   if time.parse_duration(word) is some(length) and length > 0s { return length.micros() }
   fail @program.mistake(place, "expected a time of 1us or more, such as 20ms, or `forever`")
+}
+
+fn Compiler.read_passes(self, word: Str, place: Place) -> Passes? {
+  if word == "forever" { return none }
+  if word.parse_digits(10) is some(count) and Passes.of(count) is some(passes) { return passes }
+  fail @program.mistake(place, "expected a count from 1 to {Int.max_value()}, or `forever`")
 }
 
 fn Compiler.open(edit self, line: Line, caller: Caller, closer: Instruction) {

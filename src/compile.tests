@@ -1,10 +1,5 @@
-import ./helpers { program_of }
+import ./helpers { mistake_in }
 import ./program { Mistake }
-
-fn mistake_in(text: Str) -> Text {
-  _ = program_of(text) catch Mistake(mistake) { return "{mistake.place}: {mistake.message}" }
-  "no mistake"
-}
 
 test "a scenario compiles, in any order and from several files" {
   tasks = "task t\r\n  call a  # é\r\n\r\n    call b\r\n      sleep 2s\r\n  block forever"
@@ -58,6 +53,11 @@ test "a time is positive, and has a unit" {
   length = each("0s", "-1s", "5", "1ns", "soon", "99999999999999999999s")
   expect mistake_in("task t\n run {length}")
     == "s:2: expected a time of 1us or more, such as 20ms, or `forever`"
+}
+
+test "a count is positive" {
+  expect mistake_in("task t\n repeat {each("0", "-1", "1s", "9223372036854775808")}")
+    == "s:2: expected a count from 1 to 9223372036854775807, or `forever`"
 }
 
 test "a malformed line is refused" {

@@ -22,12 +22,16 @@ pub data Script { name: Text, entry: Address }
 // A sleep is interruptible, and a block isn't.
 pub type Activity = run | sleep | block
 
+pub type Passes = Int where it >= 1
+
 // A call is `enter`, the steps that are indented under it, and `leave`.
 pub type Instruction =
   | enter(RoutineId)         // Pushes a frame, and goes to the routine's own code.
   | resume                   // Ends that code, and goes back to just after the `enter`.
   | leave                    // Pops the frame.
   | spend(Activity, Micros)  // The time is positive, and may be `endless`.
+  | repeat(Passes?)          // Starts a loop, which is endless if it has no count.
+  | again                    // Ends a pass of the innermost loop.
   | exit
 
 // A line of one of the scenario's files.
@@ -49,4 +53,17 @@ pub fn Program.describe(self, place: Place) -> Text { "{@files[place.file]}:{pla
 
 pub fn Program.mistake(self, place: Place, message: Str) -> Mistake {
   Mistake { place: @describe(place), message }
+}
+
+pub fn Routine.entry_on(self, version: Version) -> Address {
+  if version == :new and @replacement is some(replacement) { replacement.entry } else { @entry }
+}
+
+// Visits the instructions of one routine or script, in the order that they're written.
+pub fn Program.each_instruction<E>(self, entry: Address, visit: fn(Address, Instruction) fails E) {
+  var address = entry
+  while @code[address] is not :resume | :exit {
+    visit(address, @code[address])
+    address += 1
+  }
 }

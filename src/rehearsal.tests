@@ -52,3 +52,13 @@ test "a pending task runs the old code of a routine that it enters" {
   tasks = "task t\n call a\n  run 1s\n  call b"
   expect rehearse(program_of(scenario + tasks), Plan { limit: 60 * second }).end == 8 * second
 }
+
+test "a task that loops through a replaced routine switches between passes" {
+  tasks = "task a\n repeat forever\n  call read\n   run 3s"
+  expect patching(tasks, Plan { patch_at: 10 * second, limit: 60 * second }).end == 12 * second
+}
+
+test "a task that loops inside a replaced routine switches after the last pass" {
+  tasks = "task a\n call read\n  repeat 3\n   run 1s\n   repeat 2\n    block 5s"
+  expect patching(tasks).end == 33 * second
+}

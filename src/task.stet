@@ -1,5 +1,5 @@
 // One task, and the interpreter that runs it. Each task keeps its own clock.
-import ./program { Address, Micros, Program, ScriptId, Version, endless }
+import ./program { Address, Micros, Passes, Program, ScriptId, Version, endless }
 import ./stack { Stack }
 
 pub type Task {
@@ -8,7 +8,11 @@ pub type Task {
   pub readonly clock: Micros = 0,            // When it will take its next step.
   pub readonly last_spend: Address? = none,  // Its latest run, sleep or block.
   next: Address,
+  loops: List<Loop> = [],
 }
+
+// `passes_left` includes the current pass, and is none in an endless loop.
+type Loop { start: Address, passes_left: Passes? }
 
 // Why a task stopped running.
 pub type Pause = out_of_time | safe | exited
@@ -46,9 +50,25 @@ pub fn Task.run(edit self, program: Program, target: Version?, until: Micros) ->
         @last_spend = at
         @clock = if length == endless { endless } else { @clock + length }
       }
+      :repeat(passes) => @loops.push(Loop { start: @next, passes_left: passes })
+      :again => @end_pass()
       :exit => return :exited
     }
   }
 
   :out_of_time
+}
+
+fn Task.end_pass(edit self) {
+  edit current = @loops.last() else panic("each `again` closes a `repeat`")
+  if current.passes_left is some(left) {
+    if left == 1 {
+      _ = @loops.pop()
+      return
+    }
+
+    current.passes_left = left - 1
+  }
+
+  @next = current.start
 }
