@@ -1,4 +1,5 @@
 // The table of tasks, the count of those on each version, and the release of code that none uses.
+import ./nudge { Nudger }
 import ./program { Micros, Program, Version }
 import ./task { Pause, Task }
 
@@ -41,15 +42,23 @@ pub fn Kernel.pending(self) -> Size {
   if @target == :new { @old_users } else { @new_users }
 }
 
-// Runs a task. With `is_watched`, it stops as soon as it could switch.
-pub fn Kernel.run(
+// Runs a task with nobody watching it.
+pub fn Kernel.run(edit self, index: Size, program: Program, until: Micros) -> Pause {
+  var no_nudges = Nudger.off()
+  @tasks[index].run(program, none, until, edit no_nudges)
+}
+
+// Runs a task that's holding up the transition, nudging it, and stops as soon as it can switch.
+pub fn Kernel.run_pending(
   edit self,
   index: Size,
   program: Program,
-  is_watched: Bool,
   until: Micros,
+  edit nudger: Nudger,
 ) -> Pause {
-  @tasks[index].run(program, if is_watched { @target } else { none }, until)
+  require @tasks[index].stack.version != @target
+
+  @tasks[index].run(program, @target, until, edit nudger)
 }
 
 pub fn Kernel.switch(edit self, index: Size) {

@@ -3,6 +3,7 @@ import cli
 import io
 import system
 import ./compile { Source }
+import ./nudge { Period }
 import ./program { Mistake }
 import ./rehearsal { Plan }
 import ./report
@@ -14,18 +15,27 @@ type Files = List<cli.File> where it.size > 0
 // Exits with 0 if the patch finishes, 1 if it's held up, and 2 for an error.
 data Options {
   files: Files,
-  patch_at: Duration = 0s,  // how long the kernel runs before the patch
-  limit: Duration = 10m,    // how long to wait for the tasks to switch
+  patch_at: Duration = 0s,      // how long the kernel runs before the patch
+  limit: Duration = 10m,        // how long to wait for the tasks to switch
+  nudge_every: Duration = 15s,  // how often to wake the sleepers that hold it up, or 0s not to
 }
 
 Options is cli.Cli {
-  files as "FILE", patch_at as "--patch-at TIME", limit as "--limit TIME"
+  files as "FILE",
+  patch_at as "--patch-at TIME",
+  limit as "--limit TIME",
+  nudge_every as "--nudge-every TIME"
 }
 
 fn run(options: Options) -> u8 {
   sources = options.files.map(file => Source { name: file.text(), text: io.read_text(file.path()) })
   compiled = compile.compile(sources)
-  plan = Plan { patch_at: options.patch_at.micros(), limit: options.limit.micros() }
+  plan = Plan {
+    patch_at: options.patch_at.micros(),
+    limit: options.limit.micros(),
+    nudge_every: Period.of(options.nudge_every.micros()),
+  }
+
   patch = rehearsal.rehearse(compiled, plan)
   io.with_stdout(add => add(report.render(compiled, patch)))
   if patch.is_released { 0 } else { 1 }

@@ -76,6 +76,17 @@ test "a patch that's held up" with scenarios {
   })
 }
 
+test "sleepers are nudged every 15s, unless the options say otherwise" with scenarios {
+  with_tool(() => {
+    sleeper = reader.replace("block", "sleep")
+    nudged = rehearse(sleeper).stdout
+    expect nudged.starts_with("The patch finishes in 15s.")
+    expect nudged.contains("  Nudges cut short 1 sleep.\n")
+    expect rehearse(sleeper, "--nudge-every 2s").stdout.starts_with("The patch finishes in 2s.")
+    expect rehearse(sleeper, "--nudge-every 0s").stdout.starts_with("The patch finishes in 90.0")
+  })
+}
+
 fn refusal(message: Str) -> CommandResult {
   CommandResult { exit_code: 2, stderr: "rehearse: {message}\n" }
 }

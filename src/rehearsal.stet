@@ -4,10 +4,13 @@
 // a whole phase, and one that has switched is left where it is. The transition ends at the latest
 // time at which a task left the code that's being replaced.
 import ./kernel { Kernel }
+import ./nudge { Nudger, Period }
 import ./program { Micros, Program, Version }
 import ./task { Task }
 
-pub data Plan { patch_at: Micros = 0, limit: Micros }
+pub data Plan { patch_at: Micros = 0, limit: Micros, nudge_every: Period? = none }
+
+type Phase { target: Version, start: Micros, deadline: Micros, nudge_every: Period? }
 
 // What happened to the tasks that had to move.
 pub data Tally {
@@ -15,6 +18,7 @@ pub data Tally {
   switched_at_once: Size = 0,
   switched_later: Size = 0,
   exited: Size = 0,
+  nudges: Int = 0,  // Those that cut a sleep short.
 }
 
 pub data Transition {
@@ -29,26 +33,26 @@ pub data Transition {
 pub fn rehearse(program: Program, plan: Plan) -> Transition {
   var kernel = Kernel.boot(program)
   advance(edit kernel, program, plan.patch_at)
-  transition(edit kernel, program, :new, plan.patch_at, plan.patch_at + plan.limit)
+  transition(edit kernel, program, Phase {
+    target: :new,
+    start: plan.patch_at,
+    deadline: plan.patch_at + plan.limit,
+    nudge_every: plan.nudge_every,
+  })
 }
 
 // Runs every task up to a time, and switches none.
 fn advance(edit kernel: Kernel, program: Program, until: Micros) {
   // Going backward means that a removal only moves a task that has had its turn.
   for index in reverse 0..kernel.tasks.size {
-    if kernel.run(index, program, false, until) == :exited { kernel.remove(index) }
+    if kernel.run(index, program, until) == :exited { kernel.remove(index) }
   }
 }
 
-fn transition(
-  edit kernel: Kernel,
-  program: Program,
-  target: Version,
-  start: Micros,
-  deadline: Micros,
-) -> Transition {
+fn transition(edit kernel: Kernel, program: Program, phase: Phase) -> Transition {
   proved require kernel.released is none
 
+  Phase { target, start, deadline, .. } = phase
   kernel.aim_at(target)
   var record = Transition { target, start, end: start, tally: Tally { at_start: kernel.pending() } }
   for index in reverse 0..kernel.tasks.size {
@@ -57,7 +61,7 @@ fn transition(
       kernel.switch(index)
       record.tally.switched_at_once += 1
     } else {
-      follow(edit kernel, program, index, deadline, edit record)
+      follow(edit kernel, program, index, phase, edit record)
     }
   }
 
@@ -72,10 +76,12 @@ fn follow(
   edit kernel: Kernel,
   program: Program,
   index: Size,
-  deadline: Micros,
+  phase: Phase,
   edit record: Transition,
 ) {
-  pause = kernel.run(index, program, true, deadline)
+  var nudger = Nudger.new(phase.start, phase.nudge_every)
+  pause = kernel.run_pending(index, program, phase.deadline, edit nudger)
+  record.tally.nudges += nudger.woken
   if pause == :out_of_time { return }
   record.end = max(record.end, kernel.tasks[index].clock)
   if pause == :exited {

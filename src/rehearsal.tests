@@ -62,3 +62,28 @@ test "a task that loops inside a replaced routine switches after the last pass" 
   tasks = "task a\n call read\n  repeat 3\n   run 1s\n   repeat 2\n    block 5s"
   expect patching(tasks).end == 33 * second
 }
+
+const nudging = Plan { limit: 60 * second, nudge_every: 15 * second }
+
+test "a nudge ends a sleep, but not a block or a run" {
+  patch = patching("task a\n call read\n  sleep forever\n  run 1s", nudging)
+  expect patch.is_released and patch.end == 16 * second and patch.tally.nudges == 1
+
+  held = patching("task a\n call read\n  {each("block", "run")} 40s", nudging)
+  expect held.end == 40 * second and held.tally.nudges == 0
+}
+
+test "a nudge that finds a task blocked is lost, and each nudge ends only one sleep" {
+  patch = patching("task a\n call read\n  block 20s\n  sleep 1h\n  sleep 1h", nudging)
+  expect patch.end == 45 * second and patch.tally.nudges == 2
+}
+
+test "a nudge comes after the steps that are due at its instant" {
+  expect patching("task a\n call read\n  sleep 15s", nudging).tally.nudges == 0
+  expect patching("task a\n call read\n  block 30s\n  sleep 1h", nudging).end == 30 * second
+}
+
+test "a sleeper that isn't holding anything up is left asleep" {
+  patch = patching("task a\n call sys\n  sleep 1h\ntask b\n call read\n  block 1h", nudging)
+  expect patch.tally.nudges == 0
+}

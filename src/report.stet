@@ -1,5 +1,5 @@
 // Words the result of a rehearsal for the change office.
-import ./program { Address, Micros, Program, endless }
+import ./program { Activity, Micros, Program, endless }
 import ./rehearsal { Transition }
 import ./task { Task }
 
@@ -25,6 +25,9 @@ fn add_transition(edit out: Text, program: Program, transition: Transition) {
   add_count(edit out, tally.exited, "exited without switching")
   fate = if transition.is_released { "released" } else { "kept" }
   add_count(edit out, transition.holdouts.size, "still on the {leaving} code, so it's {fate}")
+  if tally.nudges > 0 {
+    out.add("  Nudges cut short {tally.nudges.with_noun("sleep")}.\n")
+  }
 
   if not transition.holdouts.is_empty() { out.add("\n  Holdouts, with * on replaced routines\n") }
   for holdout in transition.holdouts.sorted_by(each => each.script) {
@@ -39,8 +42,8 @@ fn add_count(edit out: Text, count: Int, label: Str) {
 fn add_holdout(edit out: Text, program: Program, holdout: Task) {
   spend = holdout.last_spend else panic("a task only runs out of time in a run, sleep or block")
   until = if holdout.clock == endless { "forever" } else { "until {show(holdout.clock)}" }
-  out.add("    {program.scripts[holdout.script].name}: {doing(program, spend)} {until}")
-  out.add(" ({program.describe(program.places[spend])})\n")
+  out.add("    {program.scripts[holdout.script].name}: {doing(spend.activity)} {until}")
+  out.add(" ({program.describe(program.places[spend.address])})\n")
   for frame in reverse holdout.stack.frames {
     name = program.routines[frame.routine].name
     match frame.version {
@@ -50,13 +53,10 @@ fn add_holdout(edit out: Text, program: Program, holdout: Task) {
   }
 }
 
-fn doing(program: Program, spend: Address) -> Str {
-  :spend(activity, _) = program.code[spend] else panic("last_spend is the address of a spend")
-  match activity {
-    :run => "running"
-    :sleep => "asleep"
-    :block => "blocked"
-  }
+table doing(activity: Activity) -> Str {
+  :run   => "running"
+  :sleep => "asleep"
+  :block => "blocked"
 }
 
 // Gives a time exactly, in the largest of these units that it has one of.

@@ -1,15 +1,19 @@
 // One task, and the interpreter that runs it. Each task keeps its own clock.
-import ./program { Address, Micros, Passes, Program, ScriptId, Version, endless }
+import ./nudge { Nudger }
+import ./program { Activity, Address, Micros, Passes, Program, ScriptId, Version, endless }
 import ./stack { Stack }
 
 pub type Task {
   pub readonly script: ScriptId,
   pub readonly stack: Stack,
-  pub readonly clock: Micros = 0,            // When it will take its next step.
-  pub readonly last_spend: Address? = none,  // Its latest run, sleep or block.
+  pub readonly clock: Micros = 0,  // When it will take its next step.
+  pub readonly last_spend: Spend? = none,
   next: Address,
   loops: List<Loop> = [],
 }
+
+// A run, sleep or block.
+pub data Spend { activity: Activity, address: Address }
 
 // `passes_left` includes the current pass, and is none in an endless loop.
 type Loop { start: Address, passes_left: Passes? }
@@ -31,11 +35,18 @@ pub fn Task.switch_to(edit self, target: Version) {
 }
 
 // Takes each step that's due by `until`. A task that isn't on `target` stops as soon as it's safe.
-pub fn Task.run(edit self, program: Program, target: Version?, until: Micros) -> Pause {
+pub fn Task.run(
+  edit self,
+  program: Program,
+  target: Version?,
+  until: Micros,
+  edit nudger: Nudger,
+) -> Pause {
   claim @stack.version == old @stack.version
   claim if result == :safe { @stack.is_safe() }
 
   is_pending = target is not none and target != @stack.version
+  if @last_spend is some(spend) { @clock = nudger.end_of(spend.activity, @clock, until) }
   while @clock <= until {
     at = @next
     @next += 1
@@ -46,9 +57,10 @@ pub fn Task.run(edit self, program: Program, target: Version?, until: Micros) ->
         @stack.leave()
         if is_pending and @stack.is_safe() { return :safe }
       }
-      :spend(_, length) => {
-        @last_spend = at
-        @clock = if length == endless { endless } else { @clock + length }
+      :spend(activity, length) => {
+        @last_spend = Spend { activity, address: at }
+        due = if length == endless { endless } else { @clock + length }
+        @clock = nudger.end_of(activity, due, until)
       }
       :repeat(passes) => @loops.push(Loop { start: @next, passes_left: passes })
       :again => @end_pass()
