@@ -3,7 +3,7 @@ import time
 import ./progress
 import ./program {
   Activity, Address, Bit, Instruction, Micros, Passes, Place, Program, Replacement, Routine,
-  RoutineId, Script, endless,
+  RoutineId, Script, ScriptId, endless,
 }
 
 pub data Source { name: Text, text: Text }
@@ -14,10 +14,13 @@ type Line { place: Place, indent: Size, words: List<Str> }
 type Block {
   indent: Size,
   place: Place,
-  caller: Caller,
+  context: Context,
   closer: Instruction,
   step_indent: Size? = none,
 }
+
+// A routine's own code has no script.
+type Context { caller: Caller, script: ScriptId? = none, is_top_of_child: Bool = false }
 
 // Where a step runs, which decides what it may call.
 type Caller = outside | inside(RoutineId) | inside_replacement(RoutineId)
@@ -109,8 +112,8 @@ fn Compiler.read_code(edit self, line: Line) {
   }
 
   block.step_indent = line.indent
-  caller = block.caller
-  @read_step(line, caller)
+  context = block.context
+  @read_step(line, context)
 }
 
 fn Compiler.read_heading(edit self, line: Line) {
@@ -123,7 +126,7 @@ fn Compiler.read_heading(edit self, line: Line) {
       }
 
       @program.routines[id].entry = @next_address()
-      @open(line, :inside(id), :resume)
+      @open(line, Context { caller: :inside(id) }, :resume)
     }
     ["replace", name, ..] => {
       id = @find(name, place)
@@ -135,40 +138,56 @@ fn Compiler.read_heading(edit self, line: Line) {
       bit = Bit(@replaced_count % 64)
       @program.routines[id].replacement = Replacement { entry: @next_address(), bit }
       @replaced_count += 1
-      @open(line, :inside_replacement(id), :resume)
+      @open(line, Context { caller: :inside_replacement(id) }, :resume)
     }
     ["task", name] => {
       if not @task_names.add(name) {
         fail @program.mistake(place, "there's already a task {name}")
       }
 
-      @program.boot_scripts.push(u32(@program.scripts.size))
-      @program.scripts.push(Script { name, entry: @next_address() })
-      @open(line, :outside, :exit)
+      script = @add_script(name)
+      @program.boot_scripts.push(script)
+      @open(line, Context { caller: :outside, script }, :exit)
     }
     else => fail @program.mistake(place, "expected `routine NAME`, `replace NAME` or `task NAME`")
   }
 }
 
-fn Compiler.read_step(edit self, line: Line, caller: Caller) {
+fn Compiler.read_step(edit self, line: Line, context: Context) {
   place = line.place
+  nested = Context { ..context, is_top_of_child: false }
   match line.words {
     ["call", name] => {
       callee = @find(name, place)
-      @check_edge(caller, callee, place)
+      @check_edge(context.caller, callee, place)
       @emit(:enter(callee), place)
-      @open(line, :inside(callee), :leave)
+      @open(line, Context { ..nested, caller: :inside(callee) }, :leave)
     }
     ["repeat", count] => {
       @emit(:repeat(@read_passes(count, place)), place)
-      @open(line, caller, :again)
+      @open(line, nested, :again)
+    }
+    ["fork", name] => {
+      // A child that unwound and switched could otherwise still be running a released routine.
+      parent = context.script else fail @program.mistake(place, "only a task's script can fork")
+      @emit(:exit, place)  // close_blocks makes this the fork, once it knows where the child ends.
+      script = @add_script("{@program.scripts[parent].name}/{name}")
+      @open(line, Context { ..context, script, is_top_of_child: true }, :exit)
+    }
+    ["unwind"] => {
+      if not context.is_top_of_child {
+        fail @program.mistake(place, "`unwind` has to be directly under `fork`")
+      }
+
+      @emit(:unwind, place)
+      @blocks[@blocks.size - 1].context.caller = :outside
     }
     [word, length] if Activity.from_name(word) is some(activity) => {
       @emit(:spend(activity, @read_length(length, place)), place)
     }
     else => fail @program.mistake(
       place,
-      "expected `call NAME`, `repeat COUNT`, `run TIME`, `sleep TIME` or `block TIME`",
+      "expected call NAME, run TIME, sleep TIME, block TIME, repeat COUNT, fork NAME or unwind",
     )
   }
 }
@@ -198,14 +217,23 @@ fn Compiler.read_passes(self, word: Str, place: Place) -> Passes? {
   fail @program.mistake(place, "expected a count from 1 to {Int.max_value()}, or `forever`")
 }
 
-fn Compiler.open(edit self, line: Line, caller: Caller, closer: Instruction) {
-  @blocks.push(Block { indent: line.indent, place: line.place, caller, closer })
+fn Compiler.add_script(edit self, name: Str) -> ScriptId {
+  @program.scripts.push(Script { name, entry: @next_address() })
+  u32(@program.scripts.size - 1)
+}
+
+fn Compiler.open(edit self, line: Line, context: Context, closer: Instruction) {
+  @blocks.push(Block { indent: line.indent, place: line.place, context, closer })
 }
 
 // Ends the blocks that a line with this indent is outside of.
 fn Compiler.close_blocks(edit self, indent: Size) {
   while @blocks.last() is some(block) and block.indent >= indent {
     @emit(block.closer, block.place)
+    if block.context.is_top_of_child and block.context.script is some(child) {
+      @program.code[@program.scripts[child].entry - 1] = :fork(child, @next_address())
+    }
+
     _ = @blocks.pop()
   }
 }

@@ -68,10 +68,23 @@ test "a malformed line is refused" {
     == "s:2: only a comment may have tabs, or anything but plain ASCII"
   expect mistake_in("task") == "s:1: expected `routine NAME`, `replace NAME` or `task NAME`"
   expect mistake_in("routine a b") == "s:1: expected `routine NAME` or `routine NAME calls NAME...`"
-  expect mistake_in("task t\n nap 1s").starts_with("s:2: expected `call NAME`")
+  expect mistake_in("task t\n nap 1s").starts_with("s:2: expected call NAME")
 }
 
 test "a block ends with its file" {
   sources = [Source { name: "a", text: "task t" }, Source { name: "b", text: " run 1s" }]
   expect compile(sources) fails Mistake { place: "b:1", .. }
+}
+
+test "only a script forks, and only a child unwinds" {
+  expect mistake_in("routine a\n fork c") == "s:2: only a task's script can fork"
+  expect mistake_in(
+    each("task t\n run 1s\n run 1s\n unwind", "task t\n fork c\n  repeat 2\n   unwind")
+  ) == "s:4: `unwind` has to be directly under `fork`"
+}
+
+test "a child's calls start from its parent's routine, until it unwinds" {
+  forking = "routine a\ntask t\n call a\n  fork c\n"
+  expect mistake_in(forking + "   call a") == "s:5: the call graph has no call from a to a"
+  expect mistake_in(forking + "   unwind\n   call a") == "no mistake"
 }

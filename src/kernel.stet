@@ -1,6 +1,6 @@
 // The table of tasks, the count of those on each version, and the release of code that none uses.
 import ./nudge { Nudger }
-import ./program { Micros, Program, Version }
+import ./program { Micros, Program, ScriptId, Version }
 import ./task { Pause, Task }
 
 pub type Kernel {
@@ -74,6 +74,17 @@ pub fn Kernel.switch(edit self, index: Size) {
     @new_users -= 1
     @old_users += 1
   }
+}
+
+// Adds a child of a task, and returns its index.
+pub fn Kernel.fork(edit self, parent: Size, program: Program, script: ScriptId) -> Size {
+  claim result == old @tasks.size and @tasks.size == result + 1
+  claim @tasks[result].stack.version == (old @tasks)[parent].stack.version
+
+  child = @tasks[parent].child(program, script)
+  if child.stack.version == :old { @old_users += 1 } else { @new_users += 1 }
+  @tasks.push(child)
+  @tasks.size - 1
 }
 
 // Removes a task that has exited. The last task takes its index.

@@ -41,6 +41,7 @@ test "a patch that finishes" with scenarios {
 
         Patching, from 30s to 90.000004s
                 2 on the old code at the start
+                0 forked on it
                 1 switched at once
                 1 switched later
                 0 exited without switching
@@ -60,6 +61,7 @@ test "a patch that's held up" with scenarios {
 
         Patching, from 0s to 60s
                 2 on the old code at the start
+                0 forked on it
                 1 switched at once
                 0 switched later
                 0 exited without switching
@@ -84,6 +86,17 @@ test "sleepers are nudged every 15s, unless the options say otherwise" with scen
     expect nudged.contains("  Nudges cut short 1 sleep.\n")
     expect rehearse(sleeper, "--nudge-every 2s").stdout.starts_with("The patch finishes in 2s.")
     expect rehearse(sleeper, "--nudge-every 0s").stdout.starts_with("The patch finishes in 90.0")
+  })
+}
+
+test "a child is named after its parent, and identical holdouts are counted" with scenarios {
+  with_tool(() => {
+    report = rehearse("task pool\n call vfs_read\n  repeat 64\n   fork worker\n    run 1h").stdout
+    expect report.contains("it's held up by 64 tasks.")
+    expect report.ends_with(
+      "    64 x pool/worker (forked at 4us): running until 3600.000004s (tasks:5)\n"
+        + "      * vfs_read (old)\n"
+    )
   })
 }
 

@@ -20,6 +20,9 @@ pub fn Nudger.new(start: Micros, period: Period?) -> Nudger {
   }
 }
 
+// A child misses a nudge that has just woken its parent, and gets all the later ones.
+pub fn Nudger.for_child(self) -> Nudger { Nudger { ..self, woken: 0 } }
+
 // Returns when a run, sleep or block that's due to end at `due` does end. It has to be told of each
 // one in turn, so that `next` is never in the task's past.
 pub inline fn Nudger.end_of(edit self, activity: Activity, due: Micros, until: Micros) -> Micros {

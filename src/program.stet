@@ -32,6 +32,8 @@ pub type Instruction =
   | spend(Activity, Micros)  // The time is positive, and may be `endless`.
   | repeat(Passes?)          // Starts a loop, which is endless if it has no count.
   | again                    // Ends a pass of the innermost loop.
+  | fork(ScriptId, Address)  // Starts a child. The parent goes on at the address, past its code.
+  | unwind                   // Pops all the frames that a child inherited.
   | exit
 
 // A line of one of the scenario's files.
@@ -59,11 +61,12 @@ pub fn Routine.entry_on(self, version: Version) -> Address {
   if version == :new and @replacement is some(replacement) { replacement.entry } else { @entry }
 }
 
-// Visits the instructions of one routine or script, in the order that they're written.
+// Visits the instructions of one routine or script, in the order that they're written. A child's
+// steps belong to its own script, and are left out.
 pub fn Program.each_instruction<E>(self, entry: Address, visit: fn(Address, Instruction) fails E) {
   var address = entry
   while @code[address] is not :resume | :exit {
     visit(address, @code[address])
-    address += 1
+    address = if @code[address] is :fork(_, after) { after } else { address + 1 }
   }
 }

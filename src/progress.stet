@@ -53,7 +53,7 @@ fn check_loops(program: Program, entry: Address, takes_time: [Bool]) -> Bool {
           )
         }
       }
-      :resume | :leave | :exit => {}
+      :resume | :leave | :fork(_, _) | :unwind | :exit => {}
     }
   })
 

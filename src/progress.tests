@@ -20,3 +20,8 @@ test "an endless loop has to take time, on either version" {
   expect mistake_in(looping) == "no mistake"
   expect mistake_in(looping + "replace b") == "s:2: {timeless}"
 }
+
+test "a child's time isn't its parent's, and its loops are checked too" {
+  expect mistake_in("task t\n repeat forever\n  fork c\n   run 1s").starts_with("s:2: this repeats")
+  expect mistake_in("task t\n fork c\n  repeat forever").starts_with("s:3: this repeats")
+}

@@ -3,6 +3,9 @@
 // Tasks don't wait for each other, so there's no queue of events. Each task in turn is run through
 // a whole phase, and one that has switched is left where it is. The transition ends at the latest
 // time at which a task left the code that's being replaced.
+//
+// Tasks are taken from the end of the table, and a child has its turn as soon as it's forked. So a
+// removal only moves a task that has had its turn, and short-lived children don't pile up.
 import ./kernel { Kernel }
 import ./nudge { Nudger, Period }
 import ./program { Micros, Program, Version }
@@ -15,6 +18,7 @@ type Phase { target: Version, start: Micros, deadline: Micros, nudge_every: Peri
 // What happened to the tasks that had to move.
 pub data Tally {
   at_start: Size = 0,
+  forked: Size = 0,
   switched_at_once: Size = 0,
   switched_later: Size = 0,
   exited: Size = 0,
@@ -43,9 +47,19 @@ pub fn rehearse(program: Program, plan: Plan) -> Transition {
 
 // Runs every task up to a time, and switches none.
 fn advance(edit kernel: Kernel, program: Program, until: Micros) {
-  // Going backward means that a removal only moves a task that has had its turn.
-  for index in reverse 0..kernel.tasks.size {
-    if kernel.run(index, program, until) == :exited { kernel.remove(index) }
+  var family = List<Size>()  // The running task is last, after its ancestors.
+  for eldest in reverse 0..kernel.tasks.size {
+    family.push(eldest)
+    while family.last() is some(index) {
+      pause = kernel.run(index, program, until)
+      if pause is :forked(script) {
+        family.push(kernel.fork(index, program, script))
+        continue
+      }
+
+      if pause == :exited { kernel.remove(index) }
+      _ = family.pop()
+    }
   }
 }
 
@@ -71,24 +85,47 @@ fn transition(edit kernel: Kernel, program: Program, phase: Phase) -> Transition
   record
 }
 
-// Runs a pending task until it switches or exits, or time runs out.
+type Follower { index: Size, nudger: Nudger }
+
+// Runs a pending task, and each child that it forks, until it switches or exits, or time runs out.
 fn follow(
   edit kernel: Kernel,
   program: Program,
-  index: Size,
+  eldest: Size,
   phase: Phase,
   edit record: Transition,
 ) {
-  var nudger = Nudger.new(phase.start, phase.nudge_every)
-  pause = kernel.run_pending(index, program, phase.deadline, edit nudger)
-  record.tally.nudges += nudger.woken
-  if pause == :out_of_time { return }
-  record.end = max(record.end, kernel.tasks[index].clock)
-  if pause == :exited {
-    kernel.remove(index)
-    record.tally.exited += 1
-  } else {
-    kernel.switch(index)
-    record.tally.switched_later += 1
+  var family: List<Follower> = [
+    Follower { index: eldest, nudger: Nudger.new(phase.start, phase.nudge_every) },
+  ]
+  while family.pop() is some(popped) {
+    index = popped.index
+    var nudger = popped.nudger
+    pause = kernel.run_pending(index, program, phase.deadline, edit nudger)
+    match pause {
+      :forked(script) => {
+        record.tally.forked += 1
+        family.push(Follower { index, nudger })
+        family.push(Follower {
+          index: kernel.fork(index, program, script),
+          nudger: nudger.for_child(),
+        })
+
+        continue
+      }
+      :safe => {
+        record.tally.switched_later += 1
+        record.end = max(record.end, kernel.tasks[index].clock)
+        kernel.switch(index)
+      }
+      :exited => {
+        record.tally.exited += 1
+        record.end = max(record.end, kernel.tasks[index].clock)
+        kernel.remove(index)
+      }
+      :out_of_time => {}
+    }
+
+    record.tally.nudges += nudger.woken
   }
 }

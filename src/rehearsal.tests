@@ -87,3 +87,25 @@ test "a sleeper that isn't holding anything up is left asleep" {
   patch = patching("task a\n call sys\n  sleep 1h\ntask b\n call read\n  block 1h", nudging)
   expect patch.tally.nudges == 0
 }
+
+test "a child of a pending task holds up the patch after its parent has switched" {
+  forking = "task a\n call read\n  run 1s\n  fork child\n   block 9s\n"
+  patch = patching(forking)
+  expect patch.end == 10 * second
+  expect patch.tally == Tally { at_start: 1, forked: 1, switched_later: 1, exited: 1 }
+
+  unwound = patching(forking + "   unwind\n   block forever")
+  expect unwound.end == 10 * second
+  expect unwound.tally == Tally { at_start: 1, forked: 1, switched_later: 2 }
+}
+
+test "a child of a task that has switched holds up nothing" {
+  tasks = "task a\n run 1s\n call read\n  fork c\n   block forever\ntask b\n call read\n  run 5s"
+  expect patching(tasks).end == 5 * second
+  expect patching(tasks, Plan { patch_at: second, limit: 60 * second }).holdouts.size == 1
+}
+
+test "a child misses the nudge that woke its parent" {
+  expect patching("task a\n call read\n  sleep 1h\n  fork c\n   sleep 1h", nudging).end
+    == 30 * second
+}

@@ -1,5 +1,5 @@
 // Words the result of a rehearsal for the change office.
-import ./program { Activity, Micros, Program, endless }
+import ./program { Activity, Micros, Program, ScriptId, endless }
 import ./rehearsal { Transition }
 import ./task { Task }
 
@@ -20,6 +20,7 @@ fn add_transition(edit out: Text, program: Program, transition: Transition) {
   leaving = if transition.target == :new { "old" } else { "new" }
   out.add("\nPatching, from {show(transition.start)} to {show(transition.end)}\n")
   add_count(edit out, tally.at_start, "on the {leaving} code at the start")
+  add_count(edit out, tally.forked, "forked on it")
   add_count(edit out, tally.switched_at_once, "switched at once")
   add_count(edit out, tally.switched_later, "switched later")
   add_count(edit out, tally.exited, "exited without switching")
@@ -29,20 +30,38 @@ fn add_transition(edit out: Text, program: Program, transition: Transition) {
     out.add("  Nudges cut short {tally.nudges.with_noun("sleep")}.\n")
   }
 
-  if not transition.holdouts.is_empty() { out.add("\n  Holdouts, with * on replaced routines\n") }
-  for holdout in transition.holdouts.sorted_by(each => each.script) {
-    add_holdout(edit out, program, holdout)
-  }
+  if not transition.holdouts.is_empty() { add_holdouts(edit out, program, transition.holdouts) }
 }
 
 fn add_count(edit out: Text, count: Int, label: Str) {
   out.add("{count.with_commas().pad_start(9)} {label}\n")
 }
 
-fn add_holdout(edit out: Text, program: Program, holdout: Task) {
+// Tasks that would be described in the same words are listed once, with their count.
+fn add_holdouts(edit out: Text, program: Program, holdouts: [Task]) {
+  var counts = Map<Text, Int>()
+  for holdout in holdouts.sorted_by(each => (each.script, each.forked_at else 0)) {
+    counts.increment(describe_holdout(program, holdout))
+  }
+
+  out.add("\n  Holdouts, with * on replaced routines\n")
+  for description, count in counts {
+    out.add(
+      if count == 1 { "    {description}" } else { "    {count.with_commas()} x {description}" }
+    )
+  }
+}
+
+fn task_name(program: Program, script: ScriptId, forked_at: Micros?) -> Text {
+  name = program.scripts[script].name
+  if forked_at is some(time) { "{name} (forked at {show(time)})" } else { name }
+}
+
+fn describe_holdout(program: Program, holdout: Task) -> Text {
   spend = holdout.last_spend else panic("a task only runs out of time in a run, sleep or block")
   until = if holdout.clock == endless { "forever" } else { "until {show(holdout.clock)}" }
-  out.add("    {program.scripts[holdout.script].name}: {doing(spend.activity)} {until}")
+  var out = task_name(program, holdout.script, holdout.forked_at)
+  out.add(": {doing(spend.activity)} {until}")
   out.add(" ({program.describe(program.places[spend.address])})\n")
   for frame in reverse holdout.stack.frames {
     name = program.routines[frame.routine].name
@@ -51,6 +70,8 @@ fn add_holdout(edit out: Text, program: Program, holdout: Task) {
       none => out.add("        {name}\n")
     }
   }
+
+  out
 }
 
 table doing(activity: Activity) -> Str {

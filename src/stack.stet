@@ -73,6 +73,13 @@ pub fn Stack.leave(edit self) {
   @mask = frame.mask_below
 }
 
+pub fn Stack.unwind(edit self) {
+  claim @version == old @version and @frames.is_empty()
+
+  @frames.clear()
+  @mask = 0
+}
+
 pub fn Stack.switch_to(edit self, target: Version) {
   proved require every frame in @frames { frame.version is none }
   claim @version == target and @frames == old @frames

@@ -5,6 +5,7 @@ import ./stack { Stack }
 
 pub type Task {
   pub readonly script: ScriptId,
+  pub readonly forked_at: Micros? = none,
   pub readonly stack: Stack,
   pub readonly clock: Micros = 0,  // When it will take its next step.
   pub readonly last_spend: Spend? = none,
@@ -19,12 +20,25 @@ pub data Spend { activity: Activity, address: Address }
 type Loop { start: Address, passes_left: Passes? }
 
 // Why a task stopped running.
-pub type Pause = out_of_time | safe | exited
+pub type Pause = out_of_time | safe | forked(ScriptId) | exited
 
 pub fn Task.new(program: Program, script: ScriptId) -> Task {
   claim result.stack.version == :old
 
   Task { script, stack: Stack.new(), next: program.scripts[script].entry }
+}
+
+// A child has a copy of its parent's stack, so it's inside the same code.
+pub fn Task.child(self, program: Program, script: ScriptId) -> Task {
+  claim result.stack.version == @stack.version and result.stack.frames == @stack.frames
+
+  Task {
+    script,
+    forked_at: @clock,
+    stack: @stack,
+    clock: @clock,
+    next: program.scripts[script].entry,
+  }
 }
 
 pub fn Task.switch_to(edit self, target: Version) {
@@ -64,6 +78,14 @@ pub fn Task.run(
       }
       :repeat(passes) => @loops.push(Loop { start: @next, passes_left: passes })
       :again => @end_pass()
+      :fork(script, after) => {
+        @next = after
+        return :forked(script)
+      }
+      :unwind => {
+        @stack.unwind()
+        if is_pending { return :safe }
+      }
       :exit => return :exited
     }
   }
