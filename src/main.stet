@@ -12,19 +12,22 @@ type Files = List<cli.File> where it.size > 0
 
 // Rehearses a live patch on a simulated kernel, and says whether it finishes.
 // The files hold the call graph, the replacement routines and the tasks.
-// Exits with 0 if the patch finishes, 1 if it's held up, and 2 for an error.
+// Exits with 0 if the patch finishes, 1 if it or its reversal is held up, 2 for an error,
+// and 3 if it's reversed.
 data Options {
   files: Files,
   patch_at: Duration = 0s,      // how long the kernel runs before the patch
   limit: Duration = 10m,        // how long to wait for the tasks to switch
   nudge_every: Duration = 15s,  // how often to wake the sleepers that hold it up, or 0s not to
-}
+  reverse_after: Duration?,     // reverse the patch if it hasn't finished in this time
+} where (reverse_after else 0s) <= limit, "--reverse-after is longer than --limit"
 
 Options is cli.Cli {
   files as "FILE",
   patch_at as "--patch-at TIME",
   limit as "--limit TIME",
-  nudge_every as "--nudge-every TIME"
+  nudge_every as "--nudge-every TIME",
+  reverse_after as "--reverse-after TIME"
 }
 
 fn run(options: Options) -> u8 {
@@ -34,11 +37,13 @@ fn run(options: Options) -> u8 {
     patch_at: options.patch_at.micros(),
     limit: options.limit.micros(),
     nudge_every: Period.of(options.nudge_every.micros()),
+    reverse_after: options.reverse_after?.micros(),
   }
 
-  patch = rehearsal.rehearse(compiled, plan)
-  io.with_stdout(add => add(report.render(compiled, patch)))
-  if patch.is_released { 0 } else { 1 }
+  outcome = rehearsal.rehearse(compiled, plan)
+  io.with_stdout(add => add(report.render(compiled, plan, outcome)))
+  if outcome.patch.is_released { return 0 }
+  if outcome.reversal is some(reversal) and reversal.is_released { 3 } else { 1 }
 }
 
 fn main() -> u8 {

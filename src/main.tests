@@ -100,6 +100,32 @@ test "a child is named after its parent, and identical holdouts are counted" wit
   })
 }
 
+test "a reversal that finishes, one that's held up, and one that comes too late" with scenarios {
+  with_tool(() => {
+    reversed = rehearse(reader, "--reverse-after 10s")
+    expect reversed.exit_code == 3
+    expect reversed.stdout.lines()[..2] == [
+      "The patch hasn't finished after 10s: it's held up by 1 task.",
+      "The reversal finishes in 0s.",
+    ]
+    expect reversed.stdout.contains(
+      "Reversing, from 10s to 10s\n        1 on the new code at the start"
+    )
+
+    held = rehearse(reader + "\ntask t\n run 1s\n call vfs_read\n  block 1h", "--reverse-after 10s")
+    expect held.exit_code == 1
+    expect held.stdout.ends_with(
+      "t: blocked until 3601.000006s (tasks:11)\n      * vfs_read (new)\n"
+    )
+
+    late = rehearse(reader, "--reverse-after 2m")
+    expect late.exit_code == 0 and late.stdout.contains("There's no reversal after 120s")
+
+    expect rehearse(reader, "--reverse-after 11m")
+      == refusal("--reverse-after is longer than --limit (see --help)")
+  })
+}
+
 fn refusal(message: Str) -> CommandResult {
   CommandResult { exit_code: 2, stderr: "rehearse: {message}\n" }
 }

@@ -11,7 +11,12 @@ import ./nudge { Nudger, Period }
 import ./program { Micros, Program, Version }
 import ./task { Task }
 
-pub data Plan { patch_at: Micros = 0, limit: Micros, nudge_every: Period? = none }
+pub data Plan {
+  patch_at: Micros = 0,
+  limit: Micros,
+  nudge_every: Period? = none,
+  reverse_after: Micros? = none,
+}
 
 type Phase { target: Version, start: Micros, deadline: Micros, nudge_every: Period? }
 
@@ -34,15 +39,40 @@ pub data Transition {
   holdouts: List<Task> = [],
 }
 
-pub fn rehearse(program: Program, plan: Plan) -> Transition {
+pub data Outcome { patch: Transition, reversal: Transition? = none }
+
+pub fn rehearse(program: Program, plan: Plan) -> Outcome {
+  claim result.patch.is_released == result.patch.holdouts.is_empty()
+  claim if result.reversal is some(reversal) {
+    reversal.is_released == reversal.holdouts.is_empty()
+  }
+
+  // A reversal is tried exactly when it was asked for and the old code is still there.
+  claim (result.reversal is not none)
+    == (plan.reverse_after is not none and not result.patch.is_released)
+
   var kernel = Kernel.boot(program)
   advance(edit kernel, program, plan.patch_at)
-  transition(edit kernel, program, Phase {
+  forward = Phase {
     target: :new,
     start: plan.patch_at,
-    deadline: plan.patch_at + plan.limit,
+    deadline: plan.patch_at + (plan.reverse_after else plan.limit),
     nudge_every: plan.nudge_every,
-  })
+  }
+
+  patch = transition(edit kernel, program, forward)
+  if patch.is_released or plan.reverse_after is none { return Outcome { patch } }
+
+  // The tasks that switched were left where they were, and now have to catch up.
+  advance(edit kernel, program, forward.deadline)
+  backward = Phase {
+    ..forward,
+    target: :old,
+    start: forward.deadline,
+    deadline: forward.deadline + plan.limit,
+  }
+
+  Outcome { patch, reversal: transition(edit kernel, program, backward) }
 }
 
 // Runs every task up to a time, and switches none.

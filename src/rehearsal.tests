@@ -5,7 +5,7 @@ const graph = "routine sys calls read other\nroutine read calls wait read\nrepla
 
 // Rehearses a patch of `read`.
 fn patching(tasks: Str, plan: Plan = Plan { limit: 60 * second }) -> Transition {
-  rehearse(program_of(graph + tasks), plan)
+  rehearse(program_of(graph + tasks), plan).patch
 }
 
 test "a task that isn't in a replaced routine switches at once, even if it's blocked" {
@@ -50,7 +50,7 @@ test "steps that are due when the patch is applied come before it" {
 test "a pending task runs the old code of a routine that it enters" {
   scenario = "routine a calls b\nroutine b\n run 7s\nreplace a\nreplace b\n run 1s\n"
   tasks = "task t\n call a\n  run 1s\n  call b"
-  expect rehearse(program_of(scenario + tasks), Plan { limit: 60 * second }).end == 8 * second
+  expect rehearse(program_of(scenario + tasks), Plan { limit: 60 * second }).patch.end == 8 * second
 }
 
 test "a task that loops through a replaced routine switches between passes" {
@@ -108,4 +108,35 @@ test "a child of a task that has switched holds up nothing" {
 test "a child misses the nudge that woke its parent" {
   expect patching("task a\n call read\n  sleep 1h\n  fork c\n   sleep 1h", nudging).end
     == 30 * second
+}
+
+fn reversing(tasks: Str) -> Outcome {
+  rehearse(program_of(graph + tasks), Plan { ..nudging, reverse_after: 20 * second })
+}
+
+const stuck = "task stuck\n call read\n  block forever\n"
+
+test "a reversal waits for the tasks that have since entered the new code" {
+  outcome = reversing(stuck + "task a\n run 10s\n call read\n  block 40s\ntask b\n sleep 1h")
+  reversal = outcome.reversal else panic("no reversal")
+  expect not outcome.patch.is_released and outcome.patch.end == 20 * second
+  expect reversal.is_released and reversal.end == 50 * second
+  expect reversal.tally == Tally { at_start: 2, switched_at_once: 1, switched_later: 1 }
+}
+
+test "a reversal's nudges count from its own start" {
+  expect reversing(stuck + "task a\n run 1s\n call read\n  sleep 1h").reversal?.end == 35 * second
+}
+
+test "a child that was forked on the new code can hold up a reversal" {
+  outcome = reversing(stuck + "task a\n run 1s\n call read\n  fork c\n   block forever")
+  reversal = outcome.reversal else panic("no reversal")
+  expect not reversal.is_released and reversal.end == 80 * second
+  expect reversal.holdouts.map(held => held.stack.frames.map(frame => frame.version))
+    == [[some(Version.new)]]
+}
+
+test "a patch that finishes at the instant of its reversal isn't reversed" {
+  expect reversing("task a\n call read\n  run 20s").reversal is none
+  expect reversing("task a\n call read\n  run 20.000001s").reversal?.end == 20 * second
 }

@@ -1,24 +1,37 @@
 // Words the result of a rehearsal for the change office.
 import ./program { Activity, Micros, Program, ScriptId, endless }
-import ./rehearsal { Transition }
+import ./rehearsal { Outcome, Plan, Transition }
 import ./task { Task }
 
-pub fn render(program: Program, patch: Transition) -> Text {
-  var out = "{verdict(patch)}\n"
-  add_transition(edit out, program, patch)
+pub fn render(program: Program, plan: Plan, outcome: Outcome) -> Text {
+  var out = "{verdict("patch", outcome.patch)}\n"
+  if outcome.reversal is some(reversal) {
+    out.add("{verdict("reversal", reversal)}\n")
+  } else if plan.reverse_after is some(delay) {
+    out.add("There's no reversal after {show(delay)}, as the old code has been released by then.\n")
+  }
+
+  add_transition(edit out, program, outcome.patch)
+  if outcome.reversal is some(reversal) { add_transition(edit out, program, reversal) }
   out
 }
 
-fn verdict(patch: Transition) -> Text {
-  took = show(patch.end - patch.start)
-  if patch.is_released { return "The patch finishes in {took}." }
-  "The patch hasn't finished after {took}: it's held up by {patch.holdouts.size.with_noun("task")}."
+fn verdict(subject: Str, transition: Transition) -> Text {
+  took = show(transition.end - transition.start)
+  if transition.is_released { return "The {subject} finishes in {took}." }
+  holdouts = transition.holdouts.size.with_noun("task")
+  "The {subject} hasn't finished after {took}: it's held up by {holdouts}."
 }
 
 fn add_transition(edit out: Text, program: Program, transition: Transition) {
   tally = transition.tally
-  leaving = if transition.target == :new { "old" } else { "new" }
-  out.add("\nPatching, from {show(transition.start)} to {show(transition.end)}\n")
+  (title, leaving) = if transition.target == :new {
+    ("Patching", "old")
+  } else {
+    ("Reversing", "new")
+  }
+
+  out.add("\n{title}, from {show(transition.start)} to {show(transition.end)}\n")
   add_count(edit out, tally.at_start, "on the {leaving} code at the start")
   add_count(edit out, tally.forked, "forked on it")
   add_count(edit out, tally.switched_at_once, "switched at once")
