@@ -126,6 +126,21 @@ test "a reversal that finishes, one that's held up, and one that comes too late"
   })
 }
 
+test "a patch that can never finish says so" with scenarios {
+  with_tool(() => {
+    result = rehearse(
+      reader + "\ntask poller\n call vfs_read\n  repeat forever\n   sleep 7s",
+      "--limit 20s",
+    )
+    expect result.exit_code == 1
+    expect result.stdout.starts_with(
+      "The patch will never finish: after 20s it's held up by 2 tasks, and 1 will never switch.\n"
+    )
+    expect result.stdout.contains("backup: blocked until 90.000004s (tasks:7)\n")
+    expect result.stdout.contains("poller: asleep until 22s (tasks:11), will never switch\n")
+  })
+}
+
 fn refusal(message: Str) -> CommandResult {
   CommandResult { exit_code: 2, stderr: "rehearse: {message}\n" }
 }

@@ -214,3 +214,26 @@ test "the model's cases reach every kind of ending" {
 
   expect seen.size == 10 and seen.all((_, count) => count >= 20)
 }
+
+test "a task that's called trapped is still a holdout much later, in the model" {
+  set_time_limit(120s)
+  var checked = 0
+  for seed in 0..500 {
+    var rng = random.new(seed)
+    world = random_world(edit rng)
+    plan = Plan { ..random_plan(edit rng), reverse_after: none }
+    compiled = program_of(world.text())
+    trapped = rehearsal.rehearse(compiled, plan).patch.holdouts
+      .filter(held => held.is_trapped(plan.has_nudges()))
+    if trapped.is_empty() { continue }
+
+    later = modeled(world, Plan { ..plan, limit: plan.limit + 200 })[0].holdouts
+    for held in trapped {
+      identity = "{compiled.scripts[held.script].name} {held.forked_at else -1} "
+      expect later.any(holdout => holdout.starts_with(identity))
+      checked += 1
+    }
+  }
+
+  expect checked >= 100
+}

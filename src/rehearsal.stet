@@ -18,6 +18,8 @@ pub data Plan {
   reverse_after: Micros? = none,
 }
 
+pub fn Plan.has_nudges(self) -> Bool { @nudge_every is not none }
+
 type Phase { target: Version, start: Micros, deadline: Micros, nudge_every: Period? }
 
 // What happened to the tasks that had to move.

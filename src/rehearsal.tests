@@ -140,3 +140,16 @@ test "a patch that finishes at the instant of its reversal isn't reversed" {
   expect reversing("task a\n call read\n  run 20s").reversal is none
   expect reversing("task a\n call read\n  run 20.000001s").reversal?.end == 20 * second
 }
+
+fn is_trapped(steps: Str, plan: Plan) -> Bool {
+  patching("task a\n{steps}", plan).holdouts[0].is_trapped(plan.has_nudges())
+}
+
+test "a holdout is trapped by an endless wait, or an endless loop inside a replaced routine" {
+  expect is_trapped(" call read\n  block forever", nudging)
+  expect is_trapped(" call read\n  repeat forever\n   sleep 1h", nudging)
+  expect is_trapped(" call read\n  sleep forever", Plan { limit: second })
+  expect not is_trapped(" call read\n  sleep forever", Plan { ..nudging, limit: second })
+  expect not is_trapped(" call sys\n  repeat forever\n   call read\n    block 1h", nudging)
+  expect not is_trapped(" call read\n  repeat 1000\n   block 1h", nudging)
+}

@@ -4,26 +4,32 @@ import ./rehearsal { Outcome, Plan, Transition }
 import ./task { Task }
 
 pub fn render(program: Program, plan: Plan, outcome: Outcome) -> Text {
-  var out = "{verdict("patch", outcome.patch)}\n"
+  var out = "{verdict("patch", plan, outcome.patch)}\n"
   if outcome.reversal is some(reversal) {
-    out.add("{verdict("reversal", reversal)}\n")
+    out.add("{verdict("reversal", plan, reversal)}\n")
   } else if plan.reverse_after is some(delay) {
     out.add("There's no reversal after {show(delay)}, as the old code has been released by then.\n")
   }
 
-  add_transition(edit out, program, outcome.patch)
-  if outcome.reversal is some(reversal) { add_transition(edit out, program, reversal) }
+  add_transition(edit out, program, plan, outcome.patch)
+  if outcome.reversal is some(reversal) { add_transition(edit out, program, plan, reversal) }
   out
 }
 
-fn verdict(subject: Str, transition: Transition) -> Text {
+fn verdict(subject: Str, plan: Plan, transition: Transition) -> Text {
   took = show(transition.end - transition.start)
   if transition.is_released { return "The {subject} finishes in {took}." }
   holdouts = transition.holdouts.size.with_noun("task")
-  "The {subject} hasn't finished after {took}: it's held up by {holdouts}."
+  trapped = transition.holdouts.count(holdout => holdout.is_trapped(plan.has_nudges()))
+  if trapped == 0 {
+    return "The {subject} hasn't finished after {took}: it's held up by {holdouts}."
+  }
+
+  "The {subject} will never finish: after {took} it's held up by {holdouts}, "
+    + "and {trapped.with_commas()} will never switch."
 }
 
-fn add_transition(edit out: Text, program: Program, transition: Transition) {
+fn add_transition(edit out: Text, program: Program, plan: Plan, transition: Transition) {
   tally = transition.tally
   (title, leaving) = if transition.target == :new {
     ("Patching", "old")
@@ -43,7 +49,9 @@ fn add_transition(edit out: Text, program: Program, transition: Transition) {
     out.add("  Nudges cut short {tally.nudges.with_noun("sleep")}.\n")
   }
 
-  if not transition.holdouts.is_empty() { add_holdouts(edit out, program, transition.holdouts) }
+  if not transition.holdouts.is_empty() {
+    add_holdouts(edit out, program, plan, transition.holdouts)
+  }
 }
 
 fn add_count(edit out: Text, count: Int, label: Str) {
@@ -51,10 +59,10 @@ fn add_count(edit out: Text, count: Int, label: Str) {
 }
 
 // Tasks that would be described in the same words are listed once, with their count.
-fn add_holdouts(edit out: Text, program: Program, holdouts: [Task]) {
+fn add_holdouts(edit out: Text, program: Program, plan: Plan, holdouts: [Task]) {
   var counts = Map<Text, Int>()
   for holdout in holdouts.sorted_by(each => (each.script, each.forked_at else 0)) {
-    counts.increment(describe_holdout(program, holdout))
+    counts.increment(describe_holdout(program, plan, holdout))
   }
 
   out.add("\n  Holdouts, with * on replaced routines\n")
@@ -70,12 +78,13 @@ fn task_name(program: Program, script: ScriptId, forked_at: Micros?) -> Text {
   if forked_at is some(time) { "{name} (forked at {show(time)})" } else { name }
 }
 
-fn describe_holdout(program: Program, holdout: Task) -> Text {
+fn describe_holdout(program: Program, plan: Plan, holdout: Task) -> Text {
   spend = holdout.last_spend else panic("a task only runs out of time in a run, sleep or block")
   until = if holdout.clock == endless { "forever" } else { "until {show(holdout.clock)}" }
   var out = task_name(program, holdout.script, holdout.forked_at)
   out.add(": {doing(spend.activity)} {until}")
-  out.add(" ({program.describe(program.places[spend.address])})\n")
+  out.add(" ({program.describe(program.places[spend.address])})")
+  out.add(if holdout.is_trapped(plan.has_nudges()) { ", will never switch\n" } else { "\n" })
   for frame in reverse holdout.stack.frames {
     name = program.routines[frame.routine].name
     match frame.version {

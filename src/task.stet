@@ -16,8 +16,9 @@ pub type Task {
 // A run, sleep or block.
 pub data Spend { activity: Activity, address: Address }
 
-// `passes_left` includes the current pass, and is none in an endless loop.
-type Loop { start: Address, passes_left: Passes? }
+// `passes_left` includes the current pass, and is none in an endless loop. `depth` is how many
+// frames the loop is inside.
+type Loop { start: Address, depth: Size, passes_left: Passes? }
 
 // Why a task stopped running.
 pub type Pause = out_of_time | safe | forked(ScriptId) | exited
@@ -48,6 +49,14 @@ pub fn Task.switch_to(edit self, target: Version) {
   @stack.switch_to(target)
 }
 
+// Whether the task is already in a wait or a loop that will keep it in a replaced routine for good.
+pub fn Task.is_trapped(self, is_nudged: Bool) -> Bool {
+  outermost = @stack.frames.find_where(frame => frame.version is not none) else return false
+  will_be_woken = is_nudged and @last_spend?.activity == :sleep
+  (@clock == endless and not will_be_woken)
+    or @loops.any(each => each.passes_left is none and each.depth > outermost)
+}
+
 // Takes each step that's due by `until`. A task that isn't on `target` stops as soon as it's safe.
 pub fn Task.run(
   edit self,
@@ -76,7 +85,8 @@ pub fn Task.run(
         due = if length == endless { endless } else { @clock + length }
         @clock = nudger.end_of(activity, due, until)
       }
-      :repeat(passes) => @loops.push(Loop { start: @next, passes_left: passes })
+      :repeat(passes) =>
+        @loops.push(Loop { start: @next, depth: @stack.frames.size, passes_left: passes })
       :again => @end_pass()
       :fork(script, after) => {
         @next = after
