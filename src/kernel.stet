@@ -1,7 +1,7 @@
 // The table of tasks, the count of those on each version, and the release of code that none uses.
 import ./nudge { Nudger }
 import ./program { Micros, Program, ScriptId, Version }
-import ./task { Pause, Task }
+import ./task { Pause, Task, Watch }
 
 pub type Kernel {
   pub readonly tasks: List<Task>,
@@ -44,8 +44,8 @@ pub fn Kernel.pending(self) -> Size {
 
 // Runs a task with nobody watching it.
 pub fn Kernel.run(edit self, index: Size, program: Program, until: Micros) -> Pause {
-  var no_nudges = Nudger.off()
-  @tasks[index].run(program, none, until, edit no_nudges)
+  var unwatched = Watch { nudger: Nudger.off() }
+  @tasks[index].run(program, none, until, edit unwatched)
 }
 
 // Runs a task that's holding up the transition, nudging it, and stops as soon as it can switch.
@@ -54,11 +54,11 @@ pub fn Kernel.run_pending(
   index: Size,
   program: Program,
   until: Micros,
-  edit nudger: Nudger,
+  edit watch: Watch,
 ) -> Pause {
   require @tasks[index].stack.version != @target
 
-  @tasks[index].run(program, @target, until, edit nudger)
+  @tasks[index].run(program, @target, until, edit watch)
 }
 
 pub fn Kernel.switch(edit self, index: Size) {

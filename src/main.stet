@@ -20,6 +20,7 @@ data Options {
   limit: Duration = 10m,        // how long to wait for the tasks to switch
   nudge_every: Duration = 15s,  // how often to wake the sleepers that hold it up, or 0s not to
   reverse_after: Duration?,     // reverse the patch if it hasn't finished in this time
+  slowest: Size = 10,           // how many of the last tasks to switch to list
 } where (reverse_after else 0s) <= limit, "--reverse-after is longer than --limit"
 
 Options is cli.Cli {
@@ -27,7 +28,8 @@ Options is cli.Cli {
   patch_at as "--patch-at TIME",
   limit as "--limit TIME",
   nudge_every as "--nudge-every TIME",
-  reverse_after as "--reverse-after TIME"
+  reverse_after as "--reverse-after TIME",
+  slowest as "--slowest N"
 }
 
 fn run(options: Options) -> u8 {
@@ -38,6 +40,7 @@ fn run(options: Options) -> u8 {
     limit: options.limit.micros(),
     nudge_every: Period.of(options.nudge_every.micros()),
     reverse_after: options.reverse_after?.micros(),
+    slowest: options.slowest,
   }
 
   outcome = rehearsal.rehearse(compiled, plan)

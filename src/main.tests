@@ -47,6 +47,10 @@ test "a patch that finishes" with scenarios {
                 0 exited without switching
                 0 still on the old code, so it's released
 
+          Last to leave the old code
+            backup: switched at 90.000004s
+                longest delay: blocked for 60.000004s in nfs_wait (tasks:7)
+
         """,
     }
   })
@@ -84,6 +88,7 @@ test "sleepers are nudged every 15s, unless the options say otherwise" with scen
     nudged = rehearse(sleeper).stdout
     expect nudged.starts_with("The patch finishes in 15s.")
     expect nudged.contains("  Nudges cut short 1 sleep.\n")
+    expect nudged.contains("backup: switched at 15s, after 1 nudge\n")
     expect rehearse(sleeper, "--nudge-every 2s").stdout.starts_with("The patch finishes in 2s.")
     expect rehearse(sleeper, "--nudge-every 0s").stdout.starts_with("The patch finishes in 90.0")
   })
@@ -138,6 +143,18 @@ test "a patch that can never finish says so" with scenarios {
     )
     expect result.stdout.contains("backup: blocked until 90.000004s (tasks:7)\n")
     expect result.stdout.contains("poller: asleep until 22s (tasks:11), will never switch\n")
+  })
+}
+
+test "only the slowest are listed, the latest first" with scenarios {
+  with_tool(() => {
+    tasks = [2, 4, 1, 3].map(n => "task t{n}\n call vfs_read\n  fork c\n   run {n}s\n").join("")
+    expect rehearse(tasks, "--slowest 2").stdout.lines().filter(line => line.contains(": exited"))
+      == [
+        "    t4/c (forked at 4us): exited at 4.000004s",
+        "    t3/c (forked at 4us): exited at 3.000004s",
+      ]
+    expect not rehearse(tasks, "--slowest 0").stdout.contains("Last to leave")
   })
 }
 

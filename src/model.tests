@@ -17,10 +17,19 @@ type Process {
   doing: Text = "",
   wakes_at: Int? = 0,
   is_alive: Bool = true,
+  nudges: Int = 0,
+  spent: Int = 0,  // How much of this transition has gone on what it's doing now.
+  longest: (Int, Text) = (0, ""),
 }
 
 // What's compared with the real rehearsal.
-data Summary { end: Int, is_released: Bool, tally: Tally, holdouts: List<Text> }
+data Summary {
+  end: Int,
+  is_released: Bool,
+  tally: Tally,
+  latecomers: List<Text>,
+  holdouts: List<Text>,
+}
 
 type Model {
   world: World,
@@ -28,6 +37,7 @@ type Model {
   now: Int = 0,
   target: Text? = none,
   tally: Tally = Tally {},
+  latecomers: List<Text> = [],
 }
 
 fn Process.schedule(edit self, steps: [Step]) {
@@ -64,6 +74,7 @@ fn Model.take_step(edit self, index: Int) {
     }
     some(:step(:spend(word, length))) => {
       process.doing = word
+      process.spent = 0
       process.wakes_at = length.map(micros => @now + micros)
     }
     some(:step(:repeat(count, body))) => {
@@ -74,7 +85,15 @@ fn Model.take_step(edit self, index: Int) {
       process.schedule(body)
     }
     some(:step(:fork(name, body))) => {
-      var child = Process { ..process, name: "{process.name}/{name}", forked_at: @now, to_do: [] }
+      var child = Process {
+        ..process,
+        name: "{process.name}/{name}",
+        forked_at: @now,
+        to_do: [],
+        nudges: 0,
+        longest: (0, ""),
+      }
+
       child.schedule(body)
       @processes.push(child)
       @tally.forked += Int(is_pending)
@@ -82,6 +101,23 @@ fn Model.take_step(edit self, index: Int) {
   }
 
   if @switch_if_safe(index) { @tally.switched_later += 1 }
+
+  after = @processes[index]
+  if is_pending and not @is_pending(after) and after.longest.0 > 0 {
+    @latecomers.push(
+      "{after.name} {after.forked_at else -1} {@now} {not after.is_alive} {after.nudges} {after.longest}"
+    )
+  }
+}
+
+fn Model.tick(edit self) {
+  @now += 1
+  for edit process in @processes {
+    process.spent += 1
+    if process.spent > process.longest.0 and process.stack.last() is some(frame) {
+      process.longest = (process.spent, "{process.doing} r{frame.0}")
+    }
+  }
 }
 
 fn Model.take_due_steps(edit self) {
@@ -98,6 +134,7 @@ fn Model.nudge(edit self) {
   for index in 0..@processes.size {
     if @is_pending(@processes[index]) and @processes[index].doing == "sleep" {
       @processes[index].wakes_at = @now
+      @processes[index].nudges += 1
       @tally.nudges += 1
     }
   }
@@ -108,13 +145,18 @@ fn Model.nudge(edit self) {
 fn Model.transition(edit self, target: Str, limit: Int, nudge_every: Int?) -> Summary {
   start = @now
   @target = target
+  @latecomers.clear()
+  for edit process in @processes {
+    (process.nudges, process.spent, process.longest) = (0, 0, (0, ""))
+  }
+
   @tally = Tally { at_start: @processes.count(process => process.version != target) }
   for index in 0..@processes.size {
     if @switch_if_safe(index) { @tally.switched_at_once += 1 }
   }
 
   while @now < start + limit and @processes.any(process => process.version != target) {
-    @now += 1
+    @tick()
     @take_due_steps()
     if nudge_every is some(period) and (@now - start) % period == 0 { @nudge() }
   }
@@ -127,6 +169,7 @@ fn Model.transition(edit self, target: Str, limit: Int, nudge_every: Int?) -> Su
     end: @now,
     is_released: holdouts.is_empty(),
     tally: @tally,
+    latecomers: @latecomers.sorted(),
     holdouts: holdouts.sorted(),
   }
 }
@@ -150,6 +193,12 @@ fn modeled(world: World, plan: Plan) -> List<Summary> {
 }
 
 fn summarize(compiled: Program, real: Transition) -> Summary {
+  latecomers = real.slowest.list().map(late => {
+    name = compiled.scripts[late.script].name
+    longest = (late.longest.length, "{late.longest.spend.activity.name} r{late.longest.routine}")
+    "{name} {late.forked_at else -1} {late.left_at} {late.has_exited} {late.nudges} {longest}"
+  })
+
   holdouts = real.holdouts.map(held => {
     name = compiled.scripts[held.script].name
     doing = held.last_spend?.activity.name else ""
@@ -162,6 +211,7 @@ fn summarize(compiled: Program, real: Transition) -> Summary {
     end: real.end,
     is_released: real.is_released,
     tally: real.tally,
+    latecomers: latecomers.sorted(),
     holdouts: holdouts.sorted(),
   }
 }
@@ -181,6 +231,7 @@ fn random_plan(edit rng: random.Rng) -> Plan {
     limit,
     nudge_every: if rng.chance(0.3) { none } else { rng.between(1, 16) },
     reverse_after: if rng.chance(0.4) { none } else { rng.between(0, limit) },
+    slowest: 1 << 30,
   }
 }
 

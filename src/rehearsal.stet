@@ -9,18 +9,20 @@
 import ./kernel { Kernel }
 import ./nudge { Nudger, Period }
 import ./program { Micros, Program, Version }
-import ./task { Task }
+import ./slowest { Latecomer, Slowest }
+import ./task { Task, Watch }
 
 pub data Plan {
   patch_at: Micros = 0,
   limit: Micros,
   nudge_every: Period? = none,
   reverse_after: Micros? = none,
+  slowest: Size = 10,  // How many latecomers to keep.
 }
 
 pub fn Plan.has_nudges(self) -> Bool { @nudge_every is not none }
 
-type Phase { target: Version, start: Micros, deadline: Micros, nudge_every: Period? }
+type Phase { target: Version, start: Micros, deadline: Micros, nudge_every: Period?, slowest: Size }
 
 // What happened to the tasks that had to move.
 pub data Tally {
@@ -38,6 +40,7 @@ pub data Transition {
   end: Micros,  // When the last task left, or else when time ran out.
   tally: Tally,
   is_released: Bool = false,
+  slowest: Slowest,
   holdouts: List<Task> = [],
 }
 
@@ -60,6 +63,7 @@ pub fn rehearse(program: Program, plan: Plan) -> Outcome {
     start: plan.patch_at,
     deadline: plan.patch_at + (plan.reverse_after else plan.limit),
     nudge_every: plan.nudge_every,
+    slowest: plan.slowest,
   }
 
   patch = transition(edit kernel, program, forward)
@@ -100,7 +104,14 @@ fn transition(edit kernel: Kernel, program: Program, phase: Phase) -> Transition
 
   Phase { target, start, deadline, .. } = phase
   kernel.aim_at(target)
-  var record = Transition { target, start, end: start, tally: Tally { at_start: kernel.pending() } }
+  var record = Transition {
+    target,
+    start,
+    end: start,
+    tally: Tally { at_start: kernel.pending() },
+    slowest: Slowest.new(phase.slowest),
+  }
+
   for index in reverse 0..kernel.tasks.size {
     if kernel.tasks[index].stack.version == target { continue }
     if kernel.tasks[index].stack.is_safe() {
@@ -117,7 +128,7 @@ fn transition(edit kernel: Kernel, program: Program, phase: Phase) -> Transition
   record
 }
 
-type Follower { index: Size, nudger: Nudger }
+type Follower { index: Size, watch: Watch }
 
 // Runs a pending task, and each child that it forks, until it switches or exits, or time runs out.
 fn follow(
@@ -127,37 +138,47 @@ fn follow(
   phase: Phase,
   edit record: Transition,
 ) {
+  nudger = Nudger.new(phase.start, phase.nudge_every)
   var family: List<Follower> = [
-    Follower { index: eldest, nudger: Nudger.new(phase.start, phase.nudge_every) },
+    Follower { index: eldest, watch: Watch { nudger, joined_at: phase.start } },
   ]
-  while family.pop() is some(popped) {
-    index = popped.index
-    var nudger = popped.nudger
-    pause = kernel.run_pending(index, program, phase.deadline, edit nudger)
+  while family.pop() is some(follower) {
+    index = follower.index
+    var watch = follower.watch
+    pause = kernel.run_pending(index, program, phase.deadline, edit watch)
     match pause {
       :forked(script) => {
         record.tally.forked += 1
-        family.push(Follower { index, nudger })
-        family.push(Follower {
-          index: kernel.fork(index, program, script),
-          nudger: nudger.for_child(),
-        })
-
-        continue
+        child = kernel.fork(index, program, script)
+        family.push(Follower { index, watch })
+        family.push(Follower { index: child, watch: Watch { nudger: watch.nudger.for_child() } })
       }
       :safe => {
-        record.tally.switched_later += 1
-        record.end = max(record.end, kernel.tasks[index].clock)
+        record.note_departure(kernel.tasks[index], watch, has_exited: false)
         kernel.switch(index)
       }
       :exited => {
-        record.tally.exited += 1
-        record.end = max(record.end, kernel.tasks[index].clock)
+        record.note_departure(kernel.tasks[index], watch, has_exited: true)
         kernel.remove(index)
       }
-      :out_of_time => {}
+      :out_of_time => record.tally.nudges += watch.nudger.woken
     }
-
-    record.tally.nudges += nudger.woken
   }
+}
+
+fn Transition.note_departure(edit self, leaver: Task, watch: Watch, has_exited: Bool) {
+  if has_exited { @tally.exited += 1 } else { @tally.switched_later += 1 }
+  @tally.nudges += watch.nudger.woken
+  @end = max(@end, leaver.clock)
+
+  // A child that left at the instant it was forked held nothing up.
+  longest = watch.longest else return
+  @slowest.offer(Latecomer {
+    script: leaver.script,
+    forked_at: leaver.forked_at,
+    left_at: leaver.clock,
+    has_exited,
+    nudges: watch.nudger.woken,
+    longest,
+  })
 }

@@ -1,7 +1,8 @@
 // Words the result of a rehearsal for the change office.
 import ./program { Activity, Micros, Program, ScriptId, endless }
 import ./rehearsal { Outcome, Plan, Transition }
-import ./task { Task }
+import ./slowest { Latecomer }
+import ./task { Delay, Task }
 
 pub fn render(program: Program, plan: Plan, outcome: Outcome) -> Text {
   var out = "{verdict("patch", plan, outcome.patch)}\n"
@@ -49,6 +50,10 @@ fn add_transition(edit out: Text, program: Program, plan: Plan, transition: Tran
     out.add("  Nudges cut short {tally.nudges.with_noun("sleep")}.\n")
   }
 
+  latecomers = transition.slowest.list()
+  if not latecomers.is_empty() { out.add("\n  Last to leave the {leaving} code\n") }
+  for latecomer in latecomers { add_latecomer(edit out, program, latecomer) }
+
   if not transition.holdouts.is_empty() {
     add_holdouts(edit out, program, plan, transition.holdouts)
   }
@@ -56,6 +61,19 @@ fn add_transition(edit out: Text, program: Program, plan: Plan, transition: Tran
 
 fn add_count(edit out: Text, count: Int, label: Str) {
   out.add("{count.with_commas().pad_start(9)} {label}\n")
+}
+
+fn add_latecomer(edit out: Text, program: Program, latecomer: Latecomer) {
+  how = if latecomer.has_exited { "exited" } else { "switched" }
+  out.add("    {task_name(program, latecomer.script, latecomer.forked_at)}")
+  out.add(": {how} at {show(latecomer.left_at)}")
+  if latecomer.nudges > 0 { out.add(", after {latecomer.nudges.with_noun("nudge")}") }
+
+  Delay { spend, routine, length } = latecomer.longest
+  out.add("\n        longest delay: {doing(spend.activity)} for {show(length)}")
+  out.add(
+    " in {program.routines[routine].name} ({program.describe(program.places[spend.address])})\n"
+  )
 }
 
 // Tasks that would be described in the same words are listed once, with their count.

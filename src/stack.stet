@@ -42,6 +42,8 @@ pub fn Stack.is_safe(self) -> Bool {
   @mask == 0
 }
 
+pub fn Stack.innermost(self) -> Frame { @frames[@frames.size - 1] }
+
 // Pushes a frame, and returns the address of the code that this task has to run for the routine.
 pub fn Stack.enter(edit self, id: RoutineId, routine: Routine, return_to: Address) -> Address {
   claim @version == old @version

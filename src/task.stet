@@ -1,6 +1,8 @@
 // One task, and the interpreter that runs it. Each task keeps its own clock.
 import ./nudge { Nudger }
-import ./program { Activity, Address, Micros, Passes, Program, ScriptId, Version, endless }
+import ./program {
+  Activity, Address, Micros, Passes, Program, RoutineId, ScriptId, Version, endless,
+}
 import ./stack { Stack }
 
 pub type Task {
@@ -15,6 +17,13 @@ pub type Task {
 
 // A run, sleep or block.
 pub data Spend { activity: Activity, address: Address }
+
+// A spend that held up a transition, with the innermost routine and how long it held it up.
+pub data Delay { spend: Spend, routine: RoutineId, length: Micros }
+
+// What a transition keeps for a pending task. The task is already partway through a spend at
+// `joined_at`, which is cleared once that spend has been dealt with.
+pub data Watch { nudger: Nudger, joined_at: Micros? = none, longest: Delay? = none }
 
 // `passes_left` includes the current pass, and is none in an endless loop. `depth` is how many
 // frames the loop is inside.
@@ -63,27 +72,29 @@ pub fn Task.run(
   program: Program,
   target: Version?,
   until: Micros,
-  edit nudger: Nudger,
+  edit watch: Watch,
 ) -> Pause {
   claim @stack.version == old @stack.version
   claim if result == :safe { @stack.is_safe() }
 
   is_pending = target is not none and target != @stack.version
-  if @last_spend is some(spend) { @clock = nudger.end_of(spend.activity, @clock, until) }
+  if watch.joined_at.take() is some(start) and @last_spend is some(spend) {
+    @spend(spend, start, @clock, until, is_pending, edit watch)
+  }
+
   while @clock <= until {
     at = @next
     @next += 1
     match program.code[at] {
       :enter(id) => @next = @stack.enter(id, program.routines[id], @next)
-      :resume => @next = @stack.frames[@stack.frames.size - 1].return_to
+      :resume => @next = @stack.innermost().return_to
       :leave => {
         @stack.leave()
         if is_pending and @stack.is_safe() { return :safe }
       }
       :spend(activity, length) => {
-        @last_spend = Spend { activity, address: at }
         due = if length == endless { endless } else { @clock + length }
-        @clock = nudger.end_of(activity, due, until)
+        @spend(Spend { activity, address: at }, @clock, due, until, is_pending, edit watch)
       }
       :repeat(passes) =>
         @loops.push(Loop { start: @next, depth: @stack.frames.size, passes_left: passes })
@@ -101,6 +112,23 @@ pub fn Task.run(
   }
 
   :out_of_time
+}
+
+inline fn Task.spend(
+  edit self,
+  spend: Spend,
+  from: Micros,
+  due: Micros,
+  until: Micros,
+  is_pending: Bool,
+  edit watch: Watch,
+) {
+  @last_spend = spend
+  @clock = watch.nudger.end_of(spend.activity, due, until)
+  length = @clock - from
+  if is_pending and length > (watch.longest?.length else 0) {
+    watch.longest = Delay { spend, routine: @stack.innermost().routine, length }
+  }
 }
 
 fn Task.end_pass(edit self) {
