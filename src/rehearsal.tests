@@ -153,3 +153,30 @@ test "a holdout is trapped by an endless wait, or an endless loop inside a repla
   expect not is_trapped(" call sys\n  repeat forever\n   call read\n    block 1h", nudging)
   expect not is_trapped(" call read\n  repeat 1000\n   block 1h", nudging)
 }
+
+const year = 365 * 24 * 3600 * second
+
+test "a long loop is skipped over, and still ends at the exact time" {
+  tasks = "task a\n call read\n  repeat 1000000\n   repeat 1000000\n    run 3us\n   block 1us"
+  expect patching(tasks, Plan { limit: year }).end == 3_000_001_000_000
+
+  spinning = "task a\n repeat forever\n  call read\n   run 7us"
+  expect patching(spinning, Plan { patch_at: year, limit: second }).end == (year / 7 + 1) * 7
+
+  timeless = "task a\n call read\n  repeat 9223372036854775807\n   call wait\n  run 1s"
+  expect patching(timeless).end == second
+}
+
+test "skipping a loop loses no nudge" {
+  // Each nudge lands inside a sleep, since 15s isn't a multiple of 13us.
+  patch = patching("task a\n call read\n  repeat forever\n   sleep 13us", nudging)
+  expect patch.tally.nudges == 4 and patch.holdouts[0].clock == 60 * second + 13
+}
+
+test "the longest times that can be given don't overflow" {
+  most = 1 << 60
+  plan = Plan { patch_at: most, limit: most, nudge_every: most, reverse_after: most }
+  looping = "task a\n repeat forever\n  call read\n   {each("sleep", "block")} {most}us"
+  outcome = rehearse(program_of(graph + stuck + looping), plan)
+  expect outcome.reversal?.end == 3 * most
+}

@@ -13,6 +13,10 @@ pub type Task {
   pub readonly last_spend: Spend? = none,
   next: Address,
   loops: List<Loop> = [],
+
+  // Goes up at each nudge and each pause, which covers forks and switches. So while it stays the
+  // same, one pass of a loop is exactly like the next.
+  episode: Int = 0,
 }
 
 // A run, sleep or block.
@@ -27,7 +31,7 @@ pub data Watch { nudger: Nudger, joined_at: Micros? = none, longest: Delay? = no
 
 // `passes_left` includes the current pass, and is none in an endless loop. `depth` is how many
 // frames the loop is inside.
-type Loop { start: Address, depth: Size, passes_left: Passes? }
+type Loop { start: Address, depth: Size, passes_left: Passes?, pass_began: Micros, episode: Int }
 
 // Why a task stopped running.
 pub type Pause = out_of_time | safe | forked(ScriptId) | exited
@@ -78,6 +82,7 @@ pub fn Task.run(
   claim if result == :safe { @stack.is_safe() }
 
   is_pending = target is not none and target != @stack.version
+  @episode += 1
   if watch.joined_at.take() is some(start) and @last_spend is some(spend) {
     @spend(spend, start, @clock, until, is_pending, edit watch)
   }
@@ -96,9 +101,14 @@ pub fn Task.run(
         due = if length == endless { endless } else { @clock + length }
         @spend(Spend { activity, address: at }, @clock, due, until, is_pending, edit watch)
       }
-      :repeat(passes) =>
-        @loops.push(Loop { start: @next, depth: @stack.frames.size, passes_left: passes })
-      :again => @end_pass()
+      :repeat(passes) => @loops.push(Loop {
+        start: @next,
+        depth: @stack.frames.size,
+        passes_left: passes,
+        pass_began: @clock,
+        episode: @episode,
+      })
+      :again => @end_pass(min(until, watch.nudger.next))
       :fork(script, after) => {
         @next = after
         return :forked(script)
@@ -125,22 +135,35 @@ inline fn Task.spend(
 ) {
   @last_spend = spend
   @clock = watch.nudger.end_of(spend.activity, due, until)
+  if @clock != due { @episode += 1 }
   length = @clock - from
   if is_pending and length > (watch.longest?.length else 0) {
     watch.longest = Delay { spend, routine: @stack.innermost().routine, length }
   }
 }
 
-fn Task.end_pass(edit self) {
+// If nothing disturbed this pass, the later ones that end by `horizon` are skipped in one jump.
+// That can't skip a chance to switch, since this pass had none.
+fn Task.end_pass(edit self, horizon: Micros) {
   edit current = @loops.last() else panic("each `again` closes a `repeat`")
-  if current.passes_left is some(left) {
-    if left == 1 {
+  var remaining = if current.passes_left is some(left) { left - 1 } else { endless }
+  if current.episode == @episode {
+    length = @clock - current.pass_began
+    skipped = if length == 0 { remaining } else { min(remaining, (horizon - @clock) / length) }
+    @clock += skipped * length
+    remaining -= skipped
+  }
+
+  if current.passes_left is not none {
+    if remaining == 0 {
       _ = @loops.pop()
       return
     }
 
-    current.passes_left = left - 1
+    current.passes_left = remaining
   }
 
+  current.pass_began = @clock
+  current.episode = @episode
   @next = current.start
 }
