@@ -1,8 +1,8 @@
 // Runs a kernel up to the patch, and then moves its tasks over.
 //
 // Tasks don't wait for each other, so there's no queue of events. Each task in turn is run through
-// a whole phase, and one that has switched is left where it is. The transition ends at the latest
-// time at which a task left the code that's being replaced.
+// a whole phase, and one that has switched can be left where it is. The transition ends at the
+// latest time at which a task left the code that's being replaced.
 //
 // Tasks are taken from the end of the table, and a child has its turn as soon as it's forked. So a
 // removal only moves a task that has had its turn, and short-lived children don't pile up.
@@ -69,7 +69,7 @@ pub fn rehearse(program: Program, plan: Plan) -> Outcome {
   patch = transition(edit kernel, program, forward)
   if patch.is_released or plan.reverse_after is none { return Outcome { patch } }
 
-  // The tasks that switched were left where they were, and now have to catch up.
+  // The tasks that were left where they switched now have to catch up.
   advance(edit kernel, program, forward.deadline)
   backward = Phase {
     ..forward,
@@ -83,19 +83,22 @@ pub fn rehearse(program: Program, plan: Plan) -> Outcome {
 
 // Runs every task up to a time, and switches none.
 fn advance(edit kernel: Kernel, program: Program, until: Micros) {
-  var family = List<Size>()  // The running task is last, after its ancestors.
-  for eldest in reverse 0..kernel.tasks.size {
-    family.push(eldest)
-    while family.last() is some(index) {
-      pause = kernel.run(index, program, until)
-      if pause is :forked(script) {
-        family.push(kernel.fork(index, program, script))
-        continue
-      }
+  for index in reverse 0..kernel.tasks.size { advance_family(edit kernel, program, index, until) }
+}
 
-      if pause == :exited { kernel.remove(index) }
-      _ = family.pop()
+// The same, for one task and each child that it forks.
+fn advance_family(edit kernel: Kernel, program: Program, eldest: Size, until: Micros) {
+  var index = eldest, ancestors = List<Size>()
+  loop {
+    pause = kernel.run(index, program, until)
+    if pause is :forked(script) {
+      ancestors.push(index)
+      index = kernel.fork(index, program, script)
+      continue
     }
+
+    if pause == :exited { kernel.remove(index) }
+    index = ancestors.pop() else return
   }
 }
 
@@ -156,6 +159,9 @@ fn follow(
       :safe => {
         record.note_departure(kernel.tasks[index], watch, has_exited: false)
         kernel.switch(index)
+
+        // A holdout may fork millions of children, so let this one exit if it's going to.
+        if index != eldest { advance_family(edit kernel, program, index, phase.deadline) }
       }
       :exited => {
         record.note_departure(kernel.tasks[index], watch, has_exited: true)

@@ -1,0 +1,47 @@
+#!/bin/sh
+# Runs large scenarios through the built program, $PROGRAM.
+set -eu
+
+expect_line() {
+  grep -qF -- "$1" out || { echo "expected '$1', but got: $(head -20 out)"; exit 1; }
+}
+
+# 100,000 busy tasks, a day after booting, in a graph of 50,000 routines of which 500 are replaced.
+awk 'BEGIN {
+  for (i = 0; i < 50000; i++) print "routine f" i " calls f" i + 1 "\n run 2us"
+  for (i = 0; i < 50000; i += 100) print "replace f" i "\n run 3us"
+  for (i = 0; i < 100000; i++) {
+    f = i % 50000
+    print "task t" i "\n repeat forever\n  call f" f "\n   call f" f + 1 "\n    sleep 999996us"
+  }
+}' > wide
+"$PROGRAM" wide --patch-at 24h250ms > out
+expect_line 'The patch finishes in 750ms.'
+expect_line ' 98,002 switched at once'
+
+# A stack that's 200,000 deep, with a replaced routine at the bottom.
+awk 'BEGIN {
+  for (i = 1; i < 200000; i++) print "routine f" i " calls f" i + 1 "\n call f" i + 1
+  print "routine f200000\n block forever\nreplace f1\ntask deep\n call f1"
+}' > deep
+"$PROGRAM" deep > out || [ $? = 1 ]
+expect_line 'The patch will never finish'
+[ "$(grep -c '^  *f[0-9]*$' out)" = 199999 ]
+
+# A holdout that forks six million children, each of which switches and then exits.
+cat > forks <<END
+routine accept
+replace accept
+task server
+  call accept
+    repeat forever
+      run 100us
+      fork session
+        run 1ms
+        unwind
+        run 2ms
+END
+"$PROGRAM" forks > out || [ $? = 1 ]
+expect_line '6,000,000 forked on it'
+expect_line '5,999,990 switched later'
+expect_line '11 still on the old code'
