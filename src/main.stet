@@ -35,6 +35,16 @@ Options is cli.Cli {
 fn run(options: Options) -> u8 {
   sources = options.files.map(file => Source { name: file.text(), text: io.read_text(file.path()) })
   compiled = compile.compile(sources)
+
+  // A file that was left off the command line mustn't make a patch look safe.
+  if compiled.routines.all(routine => routine.replacement is none) {
+    return io.report(2, "rehearse: there's no patch, as none of the files has a `replace`")
+  }
+
+  if compiled.boot_scripts.is_empty() {
+    return io.report(2, "rehearse: none of the files has a `task`")
+  }
+
   plan = Plan {
     patch_at: options.patch_at.micros(),
     limit: options.limit.micros(),

@@ -158,6 +158,14 @@ test "only the slowest are listed, the latest first" with scenarios {
   })
 }
 
+test "a replaced routine that no task reaches is pointed out" with scenarios {
+  with_tool(() => {
+    tasks = "replace pipe_wait\nreplace nfs_wait\nroutine a calls vfs_read\n call vfs_read\ntask t\n fork c\n  call a"
+    expect rehearse(tasks).stdout.lines()[1]
+      == "Not rehearsed, as no task calls the old code: nfs_wait, pipe_wait"
+  })
+}
+
 fn refusal(message: Str) -> CommandResult {
   CommandResult { exit_code: 2, stderr: "rehearse: {message}\n" }
 }
@@ -179,5 +187,14 @@ test "a reader that goes away ends the tool with 141" with scenarios {
     process = start_command("kernel patch tasks")
     process.close_output()
     expect process.wait_for_exit(1m) == 141
+  })
+}
+
+test "a scenario with no patch or no tasks gets no verdict" with scenarios {
+  with_tool(() => {
+    write_file("tasks", reader)
+    expect run_command("kernel tasks")
+      == refusal("there's no patch, as none of the files has a `replace`")
+    expect run_command("kernel patch") == refusal("none of the files has a `task`")
   })
 }

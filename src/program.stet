@@ -1,4 +1,5 @@
 // A scenario, compiled to instructions for the simulated kernel.
+import graph { Graph }
 
 // A time since the kernel booted, or a length of time, in microseconds.
 pub type Micros = Int
@@ -59,6 +60,33 @@ pub fn Program.mistake(self, place: Place, message: Str) -> Mistake {
 
 pub fn Routine.entry_on(self, version: Version) -> Address {
   if version == :new and @replacement is some(replacement) { replacement.entry } else { @entry }
+}
+
+// The calls that the routines' own code makes on a version.
+pub fn Program.own_calls(self, version: Version) -> Graph {
+  Graph.of(@routines, (edit edges, routine) => {
+    @each_instruction(routine.entry_on(version), (_, instruction) => {
+      if instruction is :enter(callee) { edges.add(callee) }
+    })
+  })
+}
+
+// The replaced routines that no script leads to, on the old code.
+pub fn Program.unrehearsed(self) -> List<Text> {
+  var called = List<Int>()
+  for script in @scripts {
+    @each_instruction(script.entry, (_, instruction) => {
+      if instruction is :enter(callee) { called.push(callee) }
+    })
+  }
+
+  is_reached = @own_calls(:old).reached(called)
+  var names = List<Text>()
+  for id, routine in @routines {
+    if routine.replacement is not none and not is_reached[id] { names.push(routine.name) }
+  }
+
+  names
 }
 
 // Visits the instructions of one routine or script, in the order that they're written. A child's

@@ -1,5 +1,4 @@
 // Refuses a program in which a task could run forever without any time passing.
-import graph { Graph }
 import ./program { Address, Program, Version }
 
 pub fn check(program: Program) {
@@ -16,13 +15,7 @@ pub fn check(program: Program) {
 // Code has no conditions, so a routine whose own code leads back to it would never return. A script
 // can still nest a routine inside itself, since it says how deep.
 fn callees_first(program: Program, version: Version) -> List<u32> {
-  calls = Graph.of(program.routines, (edit edges, routine) => {
-    program.each_instruction(routine.entry_on(version), (_, instruction) => {
-      if instruction is :enter(callee) { edges.add(callee) }
-    })
-  })
-
-  calls.reverse_toposort() catch cycle {
+  program.own_calls(version).reverse_toposort() catch cycle {
     first = program.routines[cycle.nodes[0]]
     names = cycle.nodes.map(id => program.routines[id].name).join(" > ")
     fail program.mistake(

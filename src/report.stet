@@ -12,6 +12,11 @@ pub fn render(program: Program, plan: Plan, outcome: Outcome) -> Text {
     out.add("There's no reversal after {show(delay)}, as the old code has been released by then.\n")
   }
 
+  unrehearsed = program.unrehearsed()
+  if not unrehearsed.is_empty() {
+    out.add("Not rehearsed, as no task calls the old code: {unrehearsed.join(", ")}\n")
+  }
+
   add_transition(edit out, program, plan, outcome.patch)
   if outcome.reversal is some(reversal) { add_transition(edit out, program, plan, reversal) }
   out
