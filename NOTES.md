@@ -20,3 +20,19 @@ SPEC.md is a brief, so these were decided here. Each can change a verdict.
 5. The completion time is when the last task left. If there's none, every holdout is named.
 6. A nudge wakes only an interruptible sleeper that is holding things up.
 7. If the report says "never", waiting longer wouldn't help.
+
+## Other rules
+- At one instant, the tasks' steps come first, then a nudge and the steps that it sets off, and then
+  the start of a patch or a reversal, or the limit. So a patch at 0s finds each task in its first
+  wait, and one that finishes just at the limit or at `--reverse-after` has finished.
+- Nudges are timed from the start of the patch, and afresh from the start of a reversal. Each ends
+  one sleep at most, and one that finds a task running or blocked is lost.
+- A replacement's steps are all of its code. One that has none takes no time.
+- A routine's own code can't lead back to it. A script can nest a routine inside itself.
+- "Will never switch" is said only of a task that's already in an endless wait or loop inside a
+  replaced routine. One that would reach such a step after the limit is just a holdout.
+- "Not rehearsed" lists the replaced routines that no script or old code leads to. It doesn't ask
+  whether a call is reached in time, and doesn't change the exit code.
+- A scenario with no `replace` or no `task` is an error, so a forgotten file can't pass for success.
+- Times in a report are from boot, apart from the lengths in the verdict and of a delay. A time in a
+  scenario is rounded down to the microsecond, and has to be at least 1us.

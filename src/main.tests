@@ -198,3 +198,21 @@ test "a scenario with no patch or no tasks gets no verdict" with scenarios {
     expect run_command("kernel patch") == refusal("none of the files has a `task`")
   })
 }
+
+const demo: [(Str, [u8])] = embed "../demo/"
+
+test "the demo does what README.md says" with scenarios {
+  scenarios.run(main, autostart: false, files: demo, () => {
+    stuck = run_command("kernel.txt tasks.txt journal-fix.txt")
+    expect stuck.exit_code == 1
+    expect stuck.stdout.contains("journal: blocked until 600.04s (tasks.txt:40), will never switch")
+
+    finished = run_command("kernel.txt tasks.txt read-fix.txt --patch-at 30s")
+    expect finished.exit_code == 0
+    expect finished.stdout.starts_with("The patch finishes in 22.000004s.")
+
+    reversed = run_command("kernel.txt tasks.txt read-fix.txt journal-fix.txt --reverse-after 45s")
+    expect reversed.exit_code == 3
+      and reversed.stdout.contains("The reversal finishes in 27.000005s.")
+  })
+}
