@@ -80,6 +80,7 @@ pub fn Program.unrehearsed(self) -> List<Text> {
     })
   }
 
+  // allow(slow-guard): it makes one pass over the calls, once in each run.
   is_reached = @own_calls(:old).reached(called)
   var names = List<Text>()
   for id, routine in @routines {
