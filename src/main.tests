@@ -146,6 +146,20 @@ test "a patch that can never finish says so" with scenarios {
   })
 }
 
+test "an endless sleep is only called hopeless if no nudge will ever come" with scenarios {
+  with_tool(() => {
+    sleeper = "task t\n call vfs_read\n  sleep forever"
+    early = rehearse(sleeper, "--limit 10s").stdout
+    expect early.starts_with("The patch hasn't finished after 10s: it's held up by 1 task.\n")
+    expect early.contains("t: asleep forever (tasks:3)\n")
+    expect rehearse(sleeper, "--limit 15s").stdout.starts_with("The patch finishes in 15s.\n")
+
+    unnudged = rehearse(sleeper, "--limit 10s --nudge-every 0s").stdout
+    expect unnudged.starts_with("The patch will never finish: after 10s")
+    expect unnudged.contains("t: asleep forever (tasks:3), will never switch\n")
+  })
+}
+
 test "only the slowest are listed, the latest first" with scenarios {
   with_tool(() => {
     tasks = [2, 4, 1, 3].map(n => "task t{n}\n call vfs_read\n  fork c\n   run {n}s\n").join("")

@@ -6,7 +6,8 @@ import ./program { Program, endless }
 import ./rehearsal { Plan, Tally, Transition }
 import ./worlds { Step, World, random_world }
 
-type Work = step(Step) | leave
+// `again` is what's left of a loop that has begun.
+type Work = step(Step) | again(Int?, List<Step>) | leave
 
 type Process {
   name: Text,
@@ -44,6 +45,18 @@ fn Process.schedule(edit self, steps: [Step]) {
   for step in reverse steps { @to_do.push(:step(step)) }
 }
 
+// Whether it's already in an endless wait or loop inside a replaced routine, as NOTES.md puts it.
+fn Process.is_trapped(self, is_nudged: Bool) -> Bool {
+  if @wakes_at is none and not (@doing == "sleep" and is_nudged) { return true }
+  var depth = @stack.size
+  for work in reverse @to_do {
+    if work is :leave { depth -= 1 }
+    if work is :again(none, _) { return @stack[..depth].any(frame => frame.1 != "") }
+  }
+
+  false
+}
+
 fn Model.is_pending(self, process: Process) -> Bool {
   process.is_alive and @target is some(target) and process.version != target
 }
@@ -77,9 +90,9 @@ fn Model.take_step(edit self, index: Int) {
       process.spent = 0
       process.wakes_at = length.map(micros => @now + micros)
     }
-    some(:step(:repeat(count, body))) => {
+    some(:step(:repeat(count, body))) | some(:again(count, body)) => {
       if count != 1 {
-        process.to_do.push(:step(:repeat(count.map(left => left - 1), body)))
+        process.to_do.push(:again(count.map(left => left - 1), body))
       }
 
       process.schedule(body)
@@ -163,6 +176,7 @@ fn Model.transition(edit self, target: Str, limit: Int, nudge_every: Int?) -> Su
 
   holdouts = @processes.filter(process => process.version != target).map(process => {
     "{process.name} {process.forked_at else -1} {process.doing} {process.wakes_at else -1} {process.stack}"
+      + if process.is_trapped(nudge_every is not none) { " trapped" } else { "" }
   })
 
   Summary {
@@ -192,7 +206,7 @@ fn modeled(world: World, plan: Plan) -> List<Summary> {
   [patch, model.transition("old", plan.limit, plan.nudge_every)]
 }
 
-fn summarize(compiled: Program, real: Transition) -> Summary {
+fn summarize(compiled: Program, plan: Plan, real: Transition) -> Summary {
   latecomers = real.slowest.list().map(late => {
     name = compiled.scripts[late.script].name
     longest = (late.longest.length, "{late.longest.spend.activity.name} r{late.longest.routine}")
@@ -205,6 +219,7 @@ fn summarize(compiled: Program, real: Transition) -> Summary {
     wakes_at = if held.clock == endless { -1 } else { held.clock }
     stack = held.stack.frames.map(frame => (Int(frame.routine), "{frame.version?.name else ""}"))
     "{name} {held.forked_at else -1} {doing} {wakes_at} {stack}"
+      + if held.is_trapped(plan.has_nudges()) { " trapped" } else { "" }
   })
 
   Summary {
@@ -219,8 +234,8 @@ fn summarize(compiled: Program, real: Transition) -> Summary {
 fn rehearsed(world: World, plan: Plan) -> List<Summary> {
   compiled = program_of(world.text())
   outcome = rehearsal.rehearse(compiled, plan)
-  var summaries: List<Summary> = [summarize(compiled, outcome.patch)]
-  if outcome.reversal is some(reversal) { summaries.push(summarize(compiled, reversal)) }
+  var summaries: List<Summary> = [summarize(compiled, plan, outcome.patch)]
+  if outcome.reversal is some(reversal) { summaries.push(summarize(compiled, plan, reversal)) }
   summaries
 }
 
@@ -260,31 +275,44 @@ test "the model's cases reach every kind of ending" {
       if summary.tally.nudges > 0 { seen.increment("{phase} nudged") }
       if summary.tally.forked > 0 { seen.increment("{phase} forked") }
       if summary.tally.exited > 0 { seen.increment("{phase} exited") }
+      for holdout in summary.holdouts {
+        seen.increment("{phase} {if holdout.ends_with("trapped") { "trapped" } else { "slow" }}")
+      }
     }
   }
 
-  expect seen.size == 10 and seen.all((_, count) => count >= 20)
+  expect seen.size == 14 and seen.all((_, count) => count >= 20)
+}
+
+// Checks that the trapped tasks of the last transition are still holdouts with a longer limit.
+// Returns how many there were.
+fn check_trapped(world: World, plan: Plan) -> Int {
+  summaries = rehearsed(world, plan)
+  phase = Int(plan.reverse_after is not none)
+  if phase == summaries.size { return 0 }
+  trapped = summaries[phase].holdouts.filter(holdout => holdout.ends_with("trapped"))
+  if trapped.is_empty() { return 0 }
+
+  later = modeled(world, Plan { ..plan, limit: plan.limit + 200 })[phase].holdouts
+  for holdout in trapped {
+    identity = "{holdout.words().list()[..2].join(" ")} "
+    expect later.count(each => each.starts_with(identity))
+      >= trapped.count(each => each.starts_with(identity))
+  }
+
+  trapped.size
 }
 
 test "a task that's called trapped is still a holdout much later, in the model" {
   set_time_limit(120s)
-  var checked = 0
-  for seed in 0..500 {
+  var in_patches = 0, in_reversals = 0
+  for seed in 0..1000 {
     var rng = random.new(seed)
     world = random_world(edit rng)
-    plan = Plan { ..random_plan(edit rng), reverse_after: none }
-    compiled = program_of(world.text())
-    trapped = rehearsal.rehearse(compiled, plan).patch.holdouts
-      .filter(held => held.is_trapped(plan.has_nudges()))
-    if trapped.is_empty() { continue }
-
-    later = modeled(world, Plan { ..plan, limit: plan.limit + 200 })[0].holdouts
-    for held in trapped {
-      identity = "{compiled.scripts[held.script].name} {held.forked_at else -1} "
-      expect later.any(holdout => holdout.starts_with(identity))
-      checked += 1
-    }
+    plan = random_plan(edit rng)
+    in_patches += check_trapped(world, Plan { ..plan, reverse_after: none })
+    in_reversals += check_trapped(world, Plan { ..plan, reverse_after: plan.limit })
   }
 
-  expect checked >= 100
+  expect in_patches >= 200 and in_reversals >= 50
 }

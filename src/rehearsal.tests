@@ -154,6 +154,26 @@ test "a holdout is trapped by an endless wait, or an endless loop inside a repla
   expect not is_trapped(" call read\n  repeat 1000\n   block 1h", nudging)
 }
 
+test "an endless loop traps a holdout from anywhere inside its outermost replaced routine" {
+  steps = each(
+    " call read\n  repeat forever\n   repeat 3\n    block 1h",
+    " call read\n  call wait\n   repeat forever\n    block 1h",
+    " call read\n  repeat forever\n   call read\n    block 1h",
+    " repeat forever\n  call read\n   repeat forever\n    block 1h",
+  )
+  expect is_trapped(steps, nudging)
+}
+
+test "an endless step doesn't trap a holdout that has yet to reach it" {
+  endless_step = each("block forever", "repeat forever\n   run 1s")
+  expect not is_trapped(" call read\n  block 1h\n  {endless_step}", nudging)
+}
+
+test "a child isn't trapped by its parent's loop" {
+  tasks = "task a\n call read\n  repeat forever\n   fork c\n    block 1h\n   block 1h"
+  expect patching(tasks, nudging).holdouts.map(held => held.is_trapped(true)) == [true, false]
+}
+
 const year = 365 * 24 * 3600 * second
 
 test "a long loop is skipped over, and still ends at the exact time" {
