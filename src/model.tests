@@ -4,7 +4,7 @@ import random
 import ./helpers { program_of }
 import ./program { Program, endless }
 import ./rehearsal { Plan, Tally, Transition }
-import ./worlds { Step, World, random_world }
+import ./worlds { Line, Step, World, random_world }
 
 // `again` is what's left of a loop that has begun.
 type Work = step(Step) | again(Int?, List<Step>) | leave
@@ -16,6 +16,7 @@ type Process {
   stack: List<(Int, Text)> = [],  // Each routine, with its version, or "" if it isn't replaced.
   to_do: List<Work> = [],         // The next is last.
   doing: Text = "",
+  line: Line = 0,
   wakes_at: Int? = 0,
   is_alive: Bool = true,
   nudges: Int = 0,
@@ -85,8 +86,9 @@ fn Model.take_step(edit self, index: Int) {
       process.schedule(inner)
       process.schedule(if version == "new" { @world.new_code[id] } else { @world.old_code[id] })
     }
-    some(:step(:spend(word, length))) => {
+    some(:step(:spend(word, length, line))) => {
       process.doing = word
+      process.line = line
       process.spent = 0
       process.wakes_at = length.map(micros => @now + micros)
     }
@@ -97,7 +99,7 @@ fn Model.take_step(edit self, index: Int) {
 
       process.schedule(body)
     }
-    some(:step(:fork(name, body))) => {
+    some(:step(:fork(name, body, _))) => {
       var child = Process {
         ..process,
         name: "{process.name}/{name}",
@@ -128,7 +130,7 @@ fn Model.tick(edit self) {
   for edit process in @processes {
     process.spent += 1
     if process.spent > process.longest.0 and process.stack.last() is some(frame) {
-      process.longest = (process.spent, "{process.doing} r{frame.0}")
+      process.longest = (process.spent, "{process.doing} r{frame.0} {process.line}")
     }
   }
 }
@@ -175,7 +177,7 @@ fn Model.transition(edit self, target: Str, limit: Int, nudge_every: Int?) -> Su
   }
 
   holdouts = @processes.filter(process => process.version != target).map(process => {
-    "{process.name} {process.forked_at else -1} {process.doing} {process.wakes_at else -1} {process.stack}"
+    "{process.name} {process.forked_at else -1} {process.doing} {process.line} {process.wakes_at else -1} {process.stack}"
       + if process.is_trapped(nudge_every is not none) { " trapped" } else { "" }
   })
 
@@ -209,13 +211,16 @@ fn modeled(world: World, plan: Plan) -> List<Summary> {
 fn summarize(compiled: Program, plan: Plan, real: Transition) -> Summary {
   latecomers = real.slowest.list().map(late => {
     name = compiled.scripts[late.script].name
-    longest = (late.longest.length, "{late.longest.spend.activity.name} r{late.longest.routine}")
+    spend = late.longest.spend
+    line = compiled.places[spend.address].line
+    longest = (late.longest.length, "{spend.activity.name} r{late.longest.routine} {line}")
     "{name} {late.forked_at else -1} {late.left_at} {late.has_exited} {late.nudges} {longest}"
   })
 
   holdouts = real.holdouts.map(held => {
     name = compiled.scripts[held.script].name
-    doing = held.last_spend?.activity.name else ""
+    spend = held.last_spend else panic("a holdout is doing something")
+    doing = "{spend.activity.name} {compiled.places[spend.address].line}"
     wakes_at = if held.clock == endless { -1 } else { held.clock }
     stack = held.stack.frames.map(frame => (Int(frame.routine), "{frame.version?.name else ""}"))
     "{name} {held.forked_at else -1} {doing} {wakes_at} {stack}"

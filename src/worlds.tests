@@ -2,17 +2,21 @@
 // nudges and deadlines often fall on the same instant.
 import random { Rng }
 
+// Where a step is in the scenario's text. It's 0 until that has been written.
+pub type Line = Int
+
 pub type Step =
   | call(Int, List<Step>)
-  | spend(Text, Int?)  // "run", "sleep" or "block", and none for forever
+  | spend(Text, Int?, Line)  // "run", "sleep" or "block", and none for forever
   | repeat(Int?, List<Step>)
-  | fork(Text, List<Step>)
+  | fork(Text, List<Step>, Line)
   | unwind
 
 pub data World {
   old_code: List<List<Step>>,
   new_code: Map<Int, List<Step>>,
   tasks: List<List<Step>>,
+  lines: List<Text> = [],
 }
 
 const routine_count = 4
@@ -29,6 +33,7 @@ pub fn random_world(edit rng: Rng) -> World {
     world.tasks.push(if rng.chance(0.5) { [endless_loop(edit rng, script)] } else { script })
   }
 
+  world.write()
   world
 }
 
@@ -56,7 +61,7 @@ fn steps(edit rng: Rng, depth: Int, first_callee: Int, may_fork: Bool) -> List<S
       list.push(:call(rng.between(first_callee, routine_count - 1), inner))
     } else if pick < 16 and may_fork {
       if rng.chance(0.5) { inner.insert(rng.between(0, inner.size), :unwind) }
-      list.push(:fork("c{rng.below(1000)}", inner))
+      list.push(:fork("c{rng.below(1000)}", inner, 0))
     } else if pick < 19 {
       list.push(:repeat(rng.between(1, if depth == 1 { 12 } else { 3 }), inner))
     } else {
@@ -78,35 +83,53 @@ fn spend(edit rng: Rng) -> Step {
     } else {
       rng.between(1, if rng.chance(0.8) { 3 } else { 20 })
     },
+    0,
   )
 }
 
-pub fn World.text(self) -> Text {
-  var out = ""
-  for id, code in @old_code {
-    out.add("routine r{id} calls r0 r1 r2 r3\n{lines(code, " ")}")
+pub fn World.text(self) -> Text { @lines.join("\n") }
+
+fn World.write(edit self) {
+  for id in 0..routine_count {
+    @lines.push("routine r{id} calls r0 r1 r2 r3")
+    @old_code[id] = written(@old_code[id], " ", edit @lines)
   }
 
-  for id, code in @new_code { out.add("replace r{id}\n{lines(code, " ")}") }
-  for index, script in @tasks { out.add("task t{index}\n{lines(script, " ")}") }
-  out
+  for id in @new_code.keys() {
+    @lines.push("replace r{id}")
+    @new_code[id] = written(@new_code[id], " ", edit @lines)
+  }
+
+  for index in 0..@tasks.size {
+    @lines.push("task t{index}")
+    @tasks[index] = written(@tasks[index], " ", edit @lines)
+  }
 }
 
-fn lines(list: [Step], indent: Str) -> Text {
-  var out = ""
-  for step in list {
-    (line, inner): (Text, List<Step>) = match step {
-      :call(id, body) => ("call r{id}", body)
-      :spend(word, some(length)) => ("{word} {length}us", [])
-      :spend(word, none) => ("{word} forever", [])
-      :repeat(some(count), body) => ("repeat {count}", body)
-      :repeat(none, body) => ("repeat forever", body)
-      :fork(name, body) => ("fork {name}", body)
-      :unwind => ("unwind", [])
+// Adds the steps' lines, and returns the steps with their line numbers.
+fn written(list: [Step], indent: Str, edit lines: List<Text>) -> List<Step> {
+  deeper = "{indent} "
+  list.map(step => {
+    lines.push("{indent}{wording(step)}")
+    line = lines.size
+    match step {
+      :call(id, body) => Step.call(id, written(body, deeper, edit lines))
+      :spend(word, length, _) => Step.spend(word, length, line)
+      :repeat(count, body) => Step.repeat(count, written(body, deeper, edit lines))
+      :fork(name, body, _) => Step.fork(name, written(body, deeper, edit lines), line)
+      :unwind => Step.unwind
     }
+  })
+}
 
-    out.add("{indent}{line}\n{lines(inner, "{indent} ")}")
+fn wording(step: Step) -> Text {
+  match step {
+    :call(id, _) => "call r{id}"
+    :spend(word, some(length), _) => "{word} {length}us"
+    :spend(word, none, _) => "{word} forever"
+    :repeat(some(count), _) => "repeat {count}"
+    :repeat(none, _) => "repeat forever"
+    :fork(name, _, _) => "fork {name}"
+    :unwind => "unwind"
   }
-
-  out
 }
