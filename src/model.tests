@@ -1,16 +1,17 @@
 // A plain model, written from README.md. All the tasks move together, a microsecond at a time. It
 // has no instructions, masks or counts of users, and shares no code with the real rehearsal.
-import random
-import ./helpers { program_of }
-import ./program { Program, endless }
-import ./rehearsal { Plan, Tally, Transition }
-import ./worlds { Line, Step, World, random_world }
+// report.tests compares the two.
+import ./rehearsal { Plan, Tally }
+import ./worlds { Line, Step, World }
 
 // `again` is what's left of a loop that has begun.
-type Work = step(Step) | again(Int?, List<Step>) | leave
+pub type Work = step(Step) | again(Int?, List<Step>) | leave
 
-type Process {
+pub data Wait { length: Int = 0, doing: Text = "", routine: Int = 0, line: Line = 0 }
+
+pub data Process {
   name: Text,
+  written_at: (Int, Line),  // The number of its task, and the line of its `fork`, or 0.
   forked_at: Int?,
   version: Text,
   stack: List<(Int, Text)> = [],  // Each routine, with its version, or "" if it isn't replaced.
@@ -21,16 +22,18 @@ type Process {
   is_alive: Bool = true,
   nudges: Int = 0,
   spent: Int = 0,  // How much of this transition has gone on what it's doing now.
-  longest: (Int, Text) = (0, ""),
+  longest: Wait = Wait {},
+  left_at: Int = 0,
 }
 
 // What's compared with the real rehearsal.
-data Summary {
+pub data Summary {
+  start: Int,
   end: Int,
   is_released: Bool,
   tally: Tally,
-  latecomers: List<Text>,
-  holdouts: List<Text>,
+  latecomers: List<Process>,
+  holdouts: List<Process>,
 }
 
 type Model {
@@ -39,7 +42,7 @@ type Model {
   now: Int = 0,
   target: Text? = none,
   tally: Tally = Tally {},
-  latecomers: List<Text> = [],
+  latecomers: List<Process> = [],
 }
 
 fn Process.schedule(edit self, steps: [Step]) {
@@ -47,7 +50,7 @@ fn Process.schedule(edit self, steps: [Step]) {
 }
 
 // Whether it's already in an endless wait or loop inside a replaced routine, as NOTES.md puts it.
-fn Process.is_trapped(self, is_nudged: Bool) -> Bool {
+pub fn Process.is_trapped(self, is_nudged: Bool) -> Bool {
   if @wakes_at is none and not (@doing == "sleep" and is_nudged) { return true }
   var depth = @stack.size
   for work in reverse @to_do {
@@ -99,14 +102,15 @@ fn Model.take_step(edit self, index: Int) {
 
       process.schedule(body)
     }
-    some(:step(:fork(name, body, _))) => {
+    some(:step(:fork(name, body, line))) => {
       var child = Process {
         ..process,
         name: "{process.name}/{name}",
+        written_at: (process.written_at.0, line),
         forked_at: @now,
         to_do: [],
         nudges: 0,
-        longest: (0, ""),
+        longest: Wait {},
       }
 
       child.schedule(body)
@@ -118,10 +122,8 @@ fn Model.take_step(edit self, index: Int) {
   if @switch_if_safe(index) { @tally.switched_later += 1 }
 
   after = @processes[index]
-  if is_pending and not @is_pending(after) and after.longest.0 > 0 {
-    @latecomers.push(
-      "{after.name} {after.forked_at else -1} {@now} {not after.is_alive} {after.nudges} {after.longest}"
-    )
+  if is_pending and not @is_pending(after) and after.longest.length > 0 {
+    @latecomers.push(Process { ..after, left_at: @now })
   }
 }
 
@@ -129,8 +131,13 @@ fn Model.tick(edit self) {
   @now += 1
   for edit process in @processes {
     process.spent += 1
-    if process.spent > process.longest.0 and process.stack.last() is some(frame) {
-      process.longest = (process.spent, "{process.doing} r{frame.0} {process.line}")
+    if process.spent > process.longest.length and process.stack.last() is some(frame) {
+      process.longest = Wait {
+        length: process.spent,
+        doing: process.doing,
+        routine: frame.0,
+        line: process.line,
+      }
     }
   }
 }
@@ -162,7 +169,7 @@ fn Model.transition(edit self, target: Str, limit: Int, nudge_every: Int?) -> Su
   @target = target
   @latecomers.clear()
   for edit process in @processes {
-    (process.nudges, process.spent, process.longest) = (0, 0, (0, ""))
+    (process.nudges, process.spent, process.longest) = (0, 0, Wait {})
   }
 
   @tally = Tally { at_start: @processes.count(process => process.version != target) }
@@ -176,24 +183,27 @@ fn Model.transition(edit self, target: Str, limit: Int, nudge_every: Int?) -> Su
     if nudge_every is some(period) and (@now - start) % period == 0 { @nudge() }
   }
 
-  holdouts = @processes.filter(process => process.version != target).map(process => {
-    "{process.name} {process.forked_at else -1} {process.doing} {process.line} {process.wakes_at else -1} {process.stack}"
-      + if process.is_trapped(nudge_every is not none) { " trapped" } else { "" }
-  })
-
+  holdouts = @processes.filter(process => process.version != target)
   Summary {
+    start,
     end: @now,
     is_released: holdouts.is_empty(),
     tally: @tally,
-    latecomers: @latecomers.sorted(),
-    holdouts: holdouts.sorted(),
+    latecomers: @latecomers,
+    holdouts,
   }
 }
 
-fn modeled(world: World, plan: Plan) -> List<Summary> {
+pub fn modeled(world: World, plan: Plan) -> List<Summary> {
   var model = Model { world, processes: [] }
   for index, script in world.tasks {
-    var process = Process { name: "t{index}", forked_at: none, version: "old" }
+    var process = Process {
+      name: "t{index}",
+      written_at: (index, 0),
+      forked_at: none,
+      version: "old",
+    }
+
     process.schedule(script)
     model.processes.push(process)
   }
@@ -208,116 +218,18 @@ fn modeled(world: World, plan: Plan) -> List<Summary> {
   [patch, model.transition("old", plan.limit, plan.nudge_every)]
 }
 
-fn summarize(compiled: Program, plan: Plan, real: Transition) -> Summary {
-  latecomers = real.slowest.list().map(late => {
-    name = compiled.scripts[late.script].name
-    spend = late.longest.spend
-    line = compiled.places[spend.address].line
-    longest = (late.longest.length, "{spend.activity.name} r{late.longest.routine} {line}")
-    "{name} {late.forked_at else -1} {late.left_at} {late.has_exited} {late.nudges} {longest}"
-  })
-
-  holdouts = real.holdouts.map(held => {
-    name = compiled.scripts[held.script].name
-    spend = held.last_spend else panic("a holdout is doing something")
-    doing = "{spend.activity.name} {compiled.places[spend.address].line}"
-    wakes_at = if held.clock == endless { -1 } else { held.clock }
-    stack = held.stack.frames.map(frame => (Int(frame.routine), "{frame.version?.name else ""}"))
-    "{name} {held.forked_at else -1} {doing} {wakes_at} {stack}"
-      + if held.is_trapped(plan.has_nudges()) { " trapped" } else { "" }
-  })
-
-  Summary {
-    end: real.end,
-    is_released: real.is_released,
-    tally: real.tally,
-    latecomers: latecomers.sorted(),
-    holdouts: holdouts.sorted(),
-  }
+// The replaced routines that no script leads to, on the old code.
+pub fn unreached(world: World) -> List<Int> {
+  var reached = Set<Int>()
+  for script in world.tasks { reach(world, script, edit reached) }
+  world.new_code.keys().filter(id => not reached.has(id))
 }
 
-fn rehearsed(world: World, plan: Plan) -> List<Summary> {
-  compiled = program_of(world.text())
-  outcome = rehearsal.rehearse(compiled, plan)
-  var summaries: List<Summary> = [summarize(compiled, plan, outcome.patch)]
-  if outcome.reversal is some(reversal) { summaries.push(summarize(compiled, plan, reversal)) }
-  summaries
-}
-
-fn random_plan(edit rng: random.Rng) -> Plan {
-  limit = rng.below(50)
-  Plan {
-    patch_at: rng.below(25),
-    limit,
-    nudge_every: if rng.chance(0.3) { none } else { rng.between(1, 16) },
-    reverse_after: if rng.chance(0.4) { none } else { rng.between(0, limit) },
-    slowest: 1 << 30,
-  }
-}
-
-test "a rehearsal agrees with the model" (seed: u32) {
-  var rng = random.new(seed)
-  world = random_world(edit rng)
-  plan = random_plan(edit rng)
-  expect rehearsed(world, plan) == modeled(world, plan)
-}
-
-test "the model's cases reach every kind of ending" {
-  set_time_limit(120s)
-  var seen = Map<Text, Int>()
-  for seed in 0..10_000 {
-    var rng = random.new(seed)
-    world = random_world(edit rng)
-    plan = random_plan(edit rng)
-    summaries = modeled(world, plan)
-    expect rehearsed(world, plan) == summaries
-    for phase, summary in summaries {
-      if not summary.is_released { seen.increment("{phase} held up") }
-      if summary.is_released and summary.tally.switched_later > 0 {
-        seen.increment("{phase} waited")
-      }
-
-      if summary.tally.nudges > 0 { seen.increment("{phase} nudged") }
-      if summary.tally.forked > 0 { seen.increment("{phase} forked") }
-      if summary.tally.exited > 0 { seen.increment("{phase} exited") }
-      for holdout in summary.holdouts {
-        seen.increment("{phase} {if holdout.ends_with("trapped") { "trapped" } else { "slow" }}")
-      }
+fn reach(world: World, steps: [Step], edit reached: Set<Int>) {
+  for step in steps {
+    if step is :call(id, _) and reached.add(id) { reach(world, world.old_code[id], edit reached) }
+    if step is :call(_, inner) | :repeat(_, inner) | :fork(_, inner, _) {
+      reach(world, inner, edit reached)
     }
   }
-
-  expect seen.size == 14 and seen.all((_, count) => count >= 20)
-}
-
-// Checks that the trapped tasks of the last transition are still holdouts with a longer limit.
-// Returns how many there were.
-fn check_trapped(world: World, plan: Plan) -> Int {
-  summaries = rehearsed(world, plan)
-  phase = Int(plan.reverse_after is not none)
-  if phase == summaries.size { return 0 }
-  trapped = summaries[phase].holdouts.filter(holdout => holdout.ends_with("trapped"))
-  if trapped.is_empty() { return 0 }
-
-  later = modeled(world, Plan { ..plan, limit: plan.limit + 200 })[phase].holdouts
-  for holdout in trapped {
-    identity = "{holdout.words().list()[..2].join(" ")} "
-    expect later.count(each => each.starts_with(identity))
-      >= trapped.count(each => each.starts_with(identity))
-  }
-
-  trapped.size
-}
-
-test "a task that's called trapped is still a holdout much later, in the model" {
-  set_time_limit(120s)
-  var in_patches = 0, in_reversals = 0
-  for seed in 0..1000 {
-    var rng = random.new(seed)
-    world = random_world(edit rng)
-    plan = random_plan(edit rng)
-    in_patches += check_trapped(world, Plan { ..plan, reverse_after: none })
-    in_reversals += check_trapped(world, Plan { ..plan, reverse_after: plan.limit })
-  }
-
-  expect in_patches >= 200 and in_reversals >= 50
 }

@@ -1,6 +1,7 @@
 // Makes small random scenarios, as trees and as text. Times are a few microseconds, so that steps,
 // nudges and deadlines often fall on the same instant.
 import random { Rng }
+import ./rehearsal { Plan }
 
 // Where a step is in the scenario's text. It's 0 until that has been written.
 pub type Line = Int
@@ -35,6 +36,17 @@ pub fn random_world(edit rng: Rng) -> World {
 
   world.write()
   world
+}
+
+pub fn random_plan(edit rng: Rng) -> Plan {
+  limit = rng.below(50)
+  Plan {
+    patch_at: rng.below(25),
+    limit,
+    nudge_every: if rng.chance(0.3) { none } else { rng.between(1, 16) },
+    reverse_after: if rng.chance(0.4) { none } else { rng.between(0, limit) },
+    slowest: rng.below(6),
+  }
 }
 
 // A routine's own code only calls later routines, so it never recurses.

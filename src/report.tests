@@ -1,0 +1,93 @@
+// Compares whole reports with the model's, on random scenarios.
+import random
+import ./helpers { program_of }
+import ./model { Summary, modeled }
+import ./model_report { expected_report }
+import ./worlds { World, random_plan, random_world }
+
+// Checks the report with every latecomer, and with just a few. Returns the model's results.
+fn compare(world: World, plan: Plan) -> List<Summary> {
+  compiled = program_of(world.text())
+  summaries = modeled(world, plan)
+  for slowest in [1 << 30, plan.slowest] {
+    listing = Plan { ..plan, slowest }
+    printed = render(compiled, listing, rehearsal.rehearse(compiled, listing))
+    expect printed == expected_report(world, listing, summaries, printed)
+  }
+
+  summaries
+}
+
+test "a rehearsal agrees with the model" (seed: u32) {
+  var rng = random.new(seed)
+  world = random_world(edit rng)
+  _ = compare(world, random_plan(edit rng))
+}
+
+test "the model's cases reach every kind of ending" {
+  set_time_limit(120s)
+  var seen = Map<Text, Int>()
+  for seed in 0..10_000 {
+    var rng = random.new(seed)
+    world = random_world(edit rng)
+    plan = random_plan(edit rng)
+    for phase, summary in compare(world, plan) {
+      for kind in kinds_of(plan, summary) { seen.increment("{phase} {kind}") }
+    }
+  }
+
+  expect seen.size == 18 and seen.all((_, count) => count >= 20)
+}
+
+fn kinds_of(plan: Plan, summary: Summary) -> List<Text> {
+  var kinds = List<Text>()
+  if not summary.is_released { kinds.push("held up") }
+  if summary.is_released and summary.tally.switched_later > 0 { kinds.push("waited") }
+  if summary.tally.nudges > 0 { kinds.push("nudged") }
+  if summary.tally.forked > 0 { kinds.push("forked") }
+  if summary.tally.exited > 0 { kinds.push("exited") }
+  if 0 < plan.slowest < summary.latecomers.size { kinds.push("cut short") }
+  for held in summary.holdouts {
+    kinds.push_unique(if held.is_trapped(plan.has_nudges()) { "trapped" } else { "slow" })
+  }
+
+  for _, tied in summary.latecomers.group_by(late => (late.left_at, late.written_at)) {
+    if tied.any(late => late.forked_at != tied[0].forked_at) { kinds.push_unique("tied") }
+  }
+
+  kinds
+}
+
+// Checks that the trapped tasks of the last transition are still holdouts with a longer limit.
+// Returns how many there were.
+fn check_trapped(world: World, plan: Plan) -> Int {
+  summaries = compare(world, plan)
+  phase = Int(plan.reverse_after is not none)
+  if phase == summaries.size { return 0 }
+  trapped = summaries[phase].holdouts
+    .filter(held => held.is_trapped(plan.has_nudges()))
+    .map(held => (held.written_at, held.forked_at))
+  if trapped.is_empty() { return 0 }
+
+  later = modeled(world, Plan { ..plan, limit: plan.limit + 200 })[phase].holdouts
+  for identity in trapped {
+    expect later.count(held => (held.written_at, held.forked_at) == identity)
+      >= trapped.count(each => each == identity)
+  }
+
+  trapped.size
+}
+
+test "a task that's called trapped is still a holdout much later, in the model" {
+  set_time_limit(120s)
+  var in_patches = 0, in_reversals = 0
+  for seed in 0..1000 {
+    var rng = random.new(seed)
+    world = random_world(edit rng)
+    plan = random_plan(edit rng)
+    in_patches += check_trapped(world, Plan { ..plan, reverse_after: none })
+    in_reversals += check_trapped(world, Plan { ..plan, reverse_after: plan.limit })
+  }
+
+  expect in_patches >= 200 and in_reversals >= 50
+}
