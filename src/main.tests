@@ -1,5 +1,9 @@
 // These tests run the real main on a simulated machine.
+import random
 import server/scenarios { CommandResult, run_command, start_command, write_file }
+import ./model
+import ./model_report { expected_report }
+import ./worlds { random_plan, random_world }
 
 const kernel = """
   routine sys_read calls vfs_read
@@ -210,6 +214,45 @@ test "a scenario with no patch or no tasks gets no verdict" with scenarios {
     expect run_command("kernel tasks")
       == refusal("there's no patch, as none of the files has a `replace`")
     expect run_command("kernel patch") == refusal("none of the files has a `task`")
+  })
+}
+
+fn options_for(plan: Plan) -> Text {
+  var options = "--patch-at {plan.patch_at}us --limit {plan.limit}us --slowest {plan.slowest}"
+  options.add(" --nudge-every {plan.nudge_every else 0}us")
+  if plan.reverse_after is some(delay) { options.add(" --reverse-after {delay}us") }
+  options
+}
+
+test "the command's output and exit code agree with the model" with scenarios {
+  set_time_limit(120s)
+  with_tool(() => {
+    var endings = Set<List<Bool>>()
+    for seed in 0..150 {
+      var rng = random.new(seed)
+      world = random_world(edit rng)
+      plan = random_plan(edit rng)
+      write_file("s", world.text())
+      result = run_command("s {options_for(plan)}")
+      if world.new_code.is_empty() {
+        expect result == refusal("there's no patch, as none of the files has a `replace`")
+        continue
+      }
+
+      summaries = model.modeled(world, plan)
+      ending = summaries.map(summary => summary.is_released)
+      endings.add(ending)
+      expect result == CommandResult {
+        exit_code: match ending {
+          [true] => 0
+          [false, true] => 3
+          else => 1
+        },
+        stdout: expected_report(world, plan, summaries, result.stdout),
+      }
+    }
+
+    expect endings.size == 4
   })
 }
 

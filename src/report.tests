@@ -1,5 +1,6 @@
 // Compares whole reports with the model's, on random scenarios.
 import random
+import time
 import ./helpers { program_of }
 import ./model { Summary, modeled }
 import ./model_report { expected_report }
@@ -90,4 +91,10 @@ test "a task that's called trapped is still a holdout much later, in the model" 
   }
 
   expect in_patches >= 200 and in_reversals >= 50
+}
+
+// The model's times are too short to need the larger units.
+test "a time that's shown reads back exactly" (seconds: u32, micros: u32) {
+  length = each(0, Int(seconds)) * 1_000_000 + Int(micros) % 1_000_000
+  expect time.parse_duration(show(length))?.micros() == length
 }
