@@ -2,7 +2,7 @@
 import time
 import ./progress
 import ./program {
-  Activity, Address, Bit, Instruction, Micros, Passes, Place, Program, Replacement, Routine,
+  Activity, Address, Bit, Instruction, Length, Passes, Place, Program, Replacement, Routine,
   RoutineId, Script, ScriptId, endless,
 }
 
@@ -205,9 +205,12 @@ fn Compiler.check_edge(self, caller: Caller, callee: RoutineId, place: Place) {
   }
 }
 
-fn Compiler.read_length(self, word: Str, place: Place) -> Micros {
+fn Compiler.read_length(self, word: Str, place: Place) -> Length {
   if word == "forever" { return endless }
-  if time.parse_duration(word) is some(length) and length > 0s { return length.micros() }
+  if time.parse_duration(word) is some(length) and Length.of(length.micros()) is some(micros) {
+    return micros
+  }
+
   fail @program.mistake(place, "expected a time of 1us or more, such as 20ms, or `forever`")
 }
 

@@ -9,6 +9,10 @@ pub type Kernel {
   pub readonly released: Version? = none,
   old_users: Size,
   new_users: Size = 0,
+  pub readonly aimed_at: Micros = 0,    // When the tasks began to move to the target.
+  pub readonly vacated_at: Micros = 0,  // That, or when a task last left the other version.
+  pub readonly exited: ProofOnly<List<Task>> = proof_only([]),
+  pub readonly horizon: ProofOnly<Micros> = proof_only(0),  // The furthest that a task was run to.
 }
   claim @old_users == @tasks.count(each => each.stack.version == :old)
   claim @new_users == @tasks.count(each => each.stack.version == :new)
@@ -20,19 +24,38 @@ pub type Kernel {
   // A release can't be taken back.
   claim every method { old @released is none or @released == old @released }
 
+  // No task that has left the other version took a step on it after `vacated_at`.
+  claim every each in @tasks {
+    each.stack.version != @target or each.last_step_on(@target.other()) <= @vacated_at
+  }
+  claim every each in @exited { each.last_step_on(@target.other()) <= @vacated_at }
+
+  // One took a step on it just then, unless none had to.
+  claim @aimed_at <= @vacated_at
+  claim @vacated_at == @aimed_at
+    or (any each in @tasks {
+      each.stack.version == @target and each.last_step_on(@target.other()) == @vacated_at
+    })
+    or (any each in @exited { each.last_step_on(@target.other()) == @vacated_at })
+
+  claim every each in @tasks { each.last_step() <= @horizon }
+  claim every each in @exited { each.last_step() <= @horizon }
+
 pub fn Kernel.boot(program: Program) -> Kernel {
-  claim result.released is none
+  claim result.released is none and result.horizon == 0
   claim every each in result.tasks { each.stack.version == :old }
 
   tasks = program.boot_scripts.map(script => Task.new(program, script))
   Kernel { old_users: tasks.size, tasks }
 }
 
-pub fn Kernel.aim_at(edit self, target: Version) {
-  proved require @released is none
-  claim @target == target and @released is none
+pub fn Kernel.aim_at(edit self, target: Version, now: Micros) {
+  proved require @released is none and @horizon <= now
+  claim @target == target and @aimed_at == now and @released is none
 
   @target = target
+  @aimed_at = now
+  @vacated_at = now
 }
 
 // How many tasks have yet to move to the target.
@@ -44,6 +67,7 @@ pub fn Kernel.pending(self) -> Size {
 
 // Runs a task with nobody watching it.
 pub fn Kernel.run(edit self, index: Size, program: Program, until: Micros) -> Pause {
+  @horizon = proof_only(max(@horizon, until))
   var unwatched = Watch { nudger: Nudger.off() }
   @tasks[index].run(program, none, until, edit unwatched)
 }
@@ -57,16 +81,22 @@ pub fn Kernel.run_pending(
   edit watch: Watch,
 ) -> Pause {
   require @tasks[index].stack.version != @target
+  proved require index < @tasks.size and @tasks[index].is_in_step_with(watch)
 
+  @horizon = proof_only(max(@horizon, until))
   @tasks[index].run(program, @target, until, edit watch)
 }
 
-pub fn Kernel.switch(edit self, index: Size) {
+// A task switches at the start of a transition, or else at the step that makes it safe.
+pub fn Kernel.switch(edit self, index: Size, now: Micros) {
   require @tasks[index].stack.version != @target
   proved require index < @tasks.size and @tasks[index].stack.is_safe()
+  proved require @tasks[index].last_step_on(@target.other()) <= now
+  proved require now == @aimed_at or now == @tasks[index].last_step_on(@target.other())
   claim @tasks[index].stack.version == @target
 
   @tasks[index].switch_to(@target)
+  @vacated_at = max(@vacated_at, now)
   if @target == :new {
     @old_users -= 1
     @new_users += 1
@@ -78,6 +108,7 @@ pub fn Kernel.switch(edit self, index: Size) {
 
 // Adds a child of a task, and returns its index.
 pub fn Kernel.fork(edit self, parent: Size, program: Program, script: ScriptId) -> Size {
+  proved require parent < @tasks.size and @tasks[parent].last_step() == @tasks[parent].clock
   claim result == old @tasks.size and @tasks.size == result + 1
   claim @tasks[result].stack.version == (old @tasks)[parent].stack.version
 
@@ -89,7 +120,12 @@ pub fn Kernel.fork(edit self, parent: Size, program: Program, script: ScriptId) 
 
 // Removes a task that has exited. The last task takes its index.
 pub fn Kernel.remove(edit self, index: Size) {
+  proved require index < @tasks.size
+    and @tasks[index].last_step_on(@tasks[index].stack.version) == @tasks[index].clock
+
   gone = @tasks.swap_remove(index)
+  @exited = proof_only(@exited + [gone])
+  if gone.stack.version != @target { @vacated_at = max(@vacated_at, gone.clock) }
   if gone.stack.version == :old { @old_users -= 1 } else { @new_users -= 1 }
 }
 
@@ -99,6 +135,6 @@ pub fn Kernel.try_release(edit self) -> Bool {
   claim if result { @released is not none } else { @released == old @released }
 
   if @pending() != 0 { return false }
-  @released = if @target == :new { Version.old } else { Version.new }
+  @released = @target.other()
   true
 }

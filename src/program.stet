@@ -13,6 +13,12 @@ pub type ScriptId = u32
 
 pub type Version = old | new
 
+pub fn Version.other(self) -> Version {
+  claim result != self
+
+  if self == :old { :new } else { :old }
+}
+
 // The bit that stands for a replaced routine in a task's mask.
 pub type Bit = u8 where it < 64
 
@@ -24,13 +30,14 @@ pub data Script { name: Text, entry: Address }
 pub type Activity = run | sleep | block
 
 pub type Passes = Int where it >= 1
+pub type Length = Micros where it >= 1
 
 // A call is `enter`, the steps that are indented under it, and `leave`.
 pub type Instruction =
   | enter(RoutineId)         // Pushes a frame, and goes to the routine's own code.
   | resume                   // Ends that code, and goes back to just after the `enter`.
   | leave                    // Pops the frame.
-  | spend(Activity, Micros)  // The time is positive, and may be `endless`.
+  | spend(Activity, Length)  // The time may be `endless`.
   | repeat(Passes?)          // Starts a loop, which is endless if it has no count.
   | again                    // Ends a pass of the innermost loop.
   | fork(ScriptId, Address)  // Starts a child. The parent goes on at the address, past its code.

@@ -12,11 +12,13 @@ import ./program { Micros, Program, Version }
 import ./slowest { Latecomer, Slowest }
 import ./task { Task, Watch }
 
+pub type Span = Micros where it >= 0
+
 pub data Plan {
-  patch_at: Micros = 0,
-  limit: Micros,
+  patch_at: Span = 0,
+  limit: Span,
   nudge_every: Period? = none,
-  reverse_after: Micros? = none,
+  reverse_after: Span? = none,
   slowest: Size = 10,  // How many latecomers to keep.
 }
 
@@ -42,6 +44,16 @@ pub data Transition {
   is_released: Bool = false,
   slowest: Slowest,
   holdouts: List<Task> = [],
+  all_tasks: ProofOnly<List<Task>> = proof_only([]),  // Alive or not, since the kernel booted.
+}
+
+// No task took a step on the code that's being left after the reported time, and one did just then,
+// unless none had to.
+spec fn Transition.ends_with_last_step(self) -> Bool {
+  leaving = @target.other()
+  @start <= @end
+    and (every each in @all_tasks { each.last_step_on(leaving) <= @end })
+    and (@end == @start or any each in @all_tasks { each.last_step_on(leaving) == @end })
 }
 
 pub data Outcome { patch: Transition, reversal: Transition? = none }
@@ -50,6 +62,11 @@ pub fn rehearse(program: Program, plan: Plan) -> Outcome {
   claim result.patch.is_released == result.patch.holdouts.is_empty()
   claim if result.reversal is some(reversal) {
     reversal.is_released == reversal.holdouts.is_empty()
+  }
+
+  claim if result.patch.is_released { result.patch.ends_with_last_step() }
+  claim if result.reversal is some(reversal) and reversal.is_released {
+    reversal.ends_with_last_step()
   }
 
   // A reversal is tried exactly when it was asked for and the old code is still there.
@@ -81,15 +98,40 @@ pub fn rehearse(program: Program, plan: Plan) -> Outcome {
   Outcome { patch, reversal: transition(edit kernel, program, backward) }
 }
 
+// What running some tasks up to a time leaves alone, which includes the first `count` tasks.
+spec fn keeps(before: Kernel, after: Kernel, count: Int, until: Micros) -> Bool {
+  after.target == before.target
+    and after.aimed_at == before.aimed_at
+    and after.released == before.released
+    and after.horizon <= max(before.horizon, until)
+    and count <= min(before.tasks.size, after.tasks.size)
+    and every at in 0..count { identical(after.tasks[at], before.tasks[at]) }
+}
+
 // Runs every task up to a time, and switches none.
 fn advance(edit kernel: Kernel, program: Program, until: Micros) {
-  for index in reverse 0..kernel.tasks.size { advance_family(edit kernel, program, index, until) }
+  claim keeps(old kernel, kernel, 0, until)
+
+  for index in reverse 0..kernel.tasks.size {
+    invariant keeps(old kernel, kernel, index, until)
+
+    advance_family(edit kernel, program, index, until)
+  }
 }
 
 // The same, for one task and each child that it forks.
 fn advance_family(edit kernel: Kernel, program: Program, eldest: Size, until: Micros) {
+  proved require eldest < kernel.tasks.size
+  claim keeps(old kernel, kernel, eldest, until)
+
   var index = eldest, ancestors = List<Size>()
   loop {
+    invariant keeps(old kernel, kernel, eldest, until) and eldest <= index < kernel.tasks.size
+    invariant every ancestor in ancestors { eldest <= ancestor < index }
+    invariant every a in 0..ancestors.size {
+      every b in 0..a { ancestors[b] < ancestors[a] }
+    }
+
     pause = kernel.run(index, program, until)
     if pause is :forked(script) {
       ancestors.push(index)
@@ -103,10 +145,16 @@ fn advance_family(edit kernel: Kernel, program: Program, eldest: Size, until: Mi
 }
 
 fn transition(edit kernel: Kernel, program: Program, phase: Phase) -> Transition {
-  proved require kernel.released is none
+  proved require kernel.released is none and kernel.horizon <= phase.start <= phase.deadline
+  claim result.is_released == result.holdouts.is_empty()
+  claim result.is_released == (kernel.released is not none)
+  claim result.all_tasks == kernel.tasks + kernel.exited
+  claim if result.is_released { result.ends_with_last_step() }
+  claim kernel.horizon <= phase.deadline
 
   Phase { target, start, deadline, .. } = phase
-  kernel.aim_at(target)
+  kernel.aim_at(target, start)
+  spec aimed = kernel
   var record = Transition {
     target,
     start,
@@ -116,9 +164,12 @@ fn transition(edit kernel: Kernel, program: Program, phase: Phase) -> Transition
   }
 
   for index in reverse 0..kernel.tasks.size {
+    invariant keeps(aimed, kernel, index, deadline)
+    invariant record.target == target and record.start == start
+
     if kernel.tasks[index].stack.version == target { continue }
     if kernel.tasks[index].stack.is_safe() {
-      kernel.switch(index)
+      kernel.switch(index, start)
       record.tally.switched_at_once += 1
     } else {
       follow(edit kernel, program, index, phase, edit record)
@@ -126,7 +177,8 @@ fn transition(edit kernel: Kernel, program: Program, phase: Phase) -> Transition
   }
 
   record.is_released = kernel.try_release()
-  if not record.is_released { record.end = deadline }
+  record.end = if record.is_released { kernel.vacated_at } else { deadline }
+  record.all_tasks = proof_only(kernel.tasks + kernel.exited)
   record.holdouts = kernel.tasks.filter(each => each.stack.version != target)
   record
 }
@@ -141,11 +193,26 @@ fn follow(
   phase: Phase,
   edit record: Transition,
 ) {
+  proved require eldest < kernel.tasks.size and kernel.tasks[eldest].last_step() <= phase.start
+  claim keeps(old kernel, kernel, eldest, phase.deadline)
+  claim record.target == old record.target and record.start == old record.start
+
   nudger = Nudger.new(phase.start, phase.nudge_every)
   var family: List<Follower> = [
     Follower { index: eldest, watch: Watch { nudger, joined_at: phase.start } },
   ]
   while family.pop() is some(follower) {
+    invariant keeps(old kernel, kernel, eldest, phase.deadline)
+    invariant record.target == old record.target and record.start == old record.start
+    invariant every a in 0..family.size {
+      every b in 0..a { family[b].index < family[a].index }
+    }
+
+    invariant every each in family {
+      eldest <= each.index < kernel.tasks.size
+        and kernel.tasks[each.index].is_in_step_with(each.watch)
+    }
+
     index = follower.index
     var watch = follower.watch
     pause = kernel.run_pending(index, program, phase.deadline, edit watch)
@@ -158,7 +225,7 @@ fn follow(
       }
       :safe => {
         record.note_departure(kernel.tasks[index], watch, has_exited: false)
-        kernel.switch(index)
+        kernel.switch(index, kernel.tasks[index].clock)
 
         // A holdout may fork millions of children, so let this one exit if it's going to.
         if index != eldest { advance_family(edit kernel, program, index, phase.deadline) }
@@ -175,7 +242,6 @@ fn follow(
 fn Transition.note_departure(edit self, leaver: Task, watch: Watch, has_exited: Bool) {
   if has_exited { @tally.exited += 1 } else { @tally.switched_later += 1 }
   @tally.nudges += watch.nudger.woken
-  @end = max(@end, leaver.clock)
 
   // A child that left at the instant it was forked held nothing up.
   longest = watch.longest else return

@@ -17,6 +17,32 @@ pub type Task {
   // Goes up at each nudge and each pause, which covers forks and switches. So while it stays the
   // same, one pass of a loop is exactly like the next.
   episode: Int = 0,
+  last_steps: ProofOnly<LastSteps> = proof_only(LastSteps {}),
+}
+  // Its clock never goes back past a step that it has taken, even when a nudge cuts a sleep short.
+  claim @last_step() <= @clock
+  claim @last_spend is not none or @last_step() == @clock
+
+// When a task last took a step on each version, or 0 if it never has.
+spec data LastSteps { on_old: Micros = 0, on_new: Micros = 0 }
+
+spec fn LastSteps.after_step(self, version: Version, at: Micros) -> LastSteps {
+  if version == :old {
+    LastSteps { ..self, on_old: max(@on_old, at) }
+  } else {
+    LastSteps { ..self, on_new: max(@on_new, at) }
+  }
+}
+
+pub spec fn Task.last_step_on(self, version: Version) -> Micros {
+  if version == :old { @last_steps.on_old } else { @last_steps.on_new }
+}
+
+pub spec fn Task.last_step(self) -> Micros { max(@last_steps.on_old, @last_steps.on_new) }
+
+// Whether a run that goes on from here can't get a nudge that's already in its past.
+pub spec fn Task.is_in_step_with(self, watch: Watch) -> Bool {
+  watch.nudger.next >= if watch.joined_at is none { @clock } else { @last_step() }
 }
 
 // A run, sleep or block.
@@ -44,6 +70,7 @@ pub fn Task.new(program: Program, script: ScriptId) -> Task {
 
 // A child has a copy of its parent's stack, so it's inside the same code.
 pub fn Task.child(self, program: Program, script: ScriptId) -> Task {
+  proved require @last_step() == @clock
   claim result.stack.version == @stack.version and result.stack.frames == @stack.frames
 
   Task {
@@ -52,6 +79,7 @@ pub fn Task.child(self, program: Program, script: ScriptId) -> Task {
     stack: @stack,
     clock: @clock,
     next: program.scripts[script].entry,
+    last_steps: @last_steps,
   }
 }
 
@@ -78,8 +106,21 @@ pub fn Task.run(
   until: Micros,
   edit watch: Watch,
 ) -> Pause {
+  proved require @is_in_step_with(watch)
   claim @stack.version == old @stack.version
   claim if result == :safe { @stack.is_safe() }
+
+  // Its steps are on its own version, and none is after `until`.
+  claim every version: Version {
+    version == @stack.version or @last_step_on(version) == (old self).last_step_on(version)
+  }
+
+  claim @last_step() <= max((old self).last_step(), until)
+  claim if result == :out_of_time {
+    @clock > until
+  } else {
+    @last_step_on(@stack.version) == @clock and @is_in_step_with(watch)
+  }
 
   is_pending = target is not none and target != @stack.version
   @episode += 1
@@ -88,6 +129,7 @@ pub fn Task.run(
   }
 
   while @clock <= until {
+    @last_steps = proof_only(@last_steps.after_step(@stack.version, @clock))
     at = @next
     @next += 1
     match program.code[at] {
@@ -133,6 +175,8 @@ inline fn Task.spend(
   is_pending: Bool,
   edit watch: Watch,
 ) {
+  proved require @last_step() <= min(due, watch.nudger.next)
+
   @last_spend = spend
   @clock = watch.nudger.end_of(spend.activity, due, until)
   if @clock != due { @episode += 1 }
@@ -145,12 +189,16 @@ inline fn Task.spend(
 // If nothing disturbed this pass, the later ones that end by `horizon` are skipped in one jump.
 // That can't skip a chance to switch, since this pass had none.
 fn Task.end_pass(edit self, horizon: Micros) {
+  proved require @clock <= horizon
+  claim old @clock <= @clock <= horizon
+
   edit current = @loops.last() else panic("each `again` closes a `repeat`")
   var remaining = if current.passes_left is some(left) { left - 1 } else { endless }
   if current.episode == @episode {
     length = @clock - current.pass_began
     skipped = if length == 0 { remaining } else { min(remaining, (horizon - @clock) / length) }
     @clock += skipped * length
+    @last_steps = proof_only(@last_steps.after_step(@stack.version, @clock))
     remaining -= skipped
   }
 
