@@ -24,6 +24,12 @@ pub type Kernel {
   // A release can't be taken back.
   claim every method { old @released is none or @released == old @released }
 
+  // A task is only left out of the counts once it has exited.
+  claim every each in @exited { each.has_exited }
+  claim every method {
+    @tasks.size + @exited.size >= old @tasks.size + old @exited.size
+  }
+
   // No task that has left the other version took a step on it after `vacated_at`.
   claim every each in @tasks {
     each.stack.version != @target or each.last_step_on(@target.other()) <= @vacated_at
@@ -120,8 +126,8 @@ pub fn Kernel.fork(edit self, parent: Size, program: Program, script: ScriptId) 
 
 // Removes a task that has exited. The last task takes its index.
 pub fn Kernel.remove(edit self, index: Size) {
-  proved require index < @tasks.size
-    and @tasks[index].last_step_on(@tasks[index].stack.version) == @tasks[index].clock
+  proved require index < @tasks.size and @tasks[index].has_exited
+  proved require @tasks[index].last_step_on(@tasks[index].stack.version) == @tasks[index].clock
 
   gone = @tasks.swap_remove(index)
   @exited = proof_only(@exited + [gone])

@@ -6,6 +6,8 @@
 //
 // Tasks are taken from the end of the table, and a child has its turn as soon as it's forked. So a
 // removal only moves a task that has had its turn, and short-lived children don't pile up.
+part proofs/rehearsal
+
 import ./kernel { Kernel }
 import ./nudge { Nudger, Period }
 import ./program { Micros, Program, Version }
@@ -47,6 +49,12 @@ pub data Transition {
   all_tasks: ProofOnly<List<Task>> = proof_only([]),  // Alive or not, since the kernel booted.
 }
 
+spec fn Transition.covers(self, target: Version, start: Int, deadline: Int) -> Bool {
+  @target == target
+    and @start == start
+    and if @is_released { @end <= deadline } else { @end == deadline }
+}
+
 // No task took a step on the code that's being left after the reported time, and one did just then,
 // unless none had to.
 spec fn Transition.ends_with_last_step(self) -> Bool {
@@ -54,6 +62,20 @@ spec fn Transition.ends_with_last_step(self) -> Bool {
   @start <= @end
     and (every each in @all_tasks { each.last_step_on(leaving) <= @end })
     and (@end == @start or any each in @all_tasks { each.last_step_on(leaving) == @end })
+}
+
+// Each task that's named is still in a replaced routine when time runs out, and any other that had
+// to move is counted as having switched or exited.
+spec fn Transition.names_its_holdouts(self) -> Bool {
+  @tally.leaves(@holdouts.size) and every each in @holdouts { is_held(each, @target, @end) }
+}
+
+spec fn Tally.leaves(self, remaining: Int) -> Bool {
+  @at_start + @forked - @switched_at_once - @switched_later - @exited == remaining
+}
+
+spec fn is_held(task: Task, target: Version, time: Micros) -> Bool {
+  task.stack.version != target and not task.stack.is_safe() and task.clock > time
 }
 
 pub data Outcome { patch: Transition, reversal: Transition? = none }
@@ -64,6 +86,15 @@ pub fn rehearse(program: Program, plan: Plan) -> Outcome {
     reversal.is_released == reversal.holdouts.is_empty()
   }
 
+  // Each starts on time, and is only given up when its time has run out.
+  spec given_up_at = plan.patch_at + (plan.reverse_after else plan.limit)
+  claim result.patch.covers(:new, plan.patch_at, given_up_at)
+  claim if result.reversal is some(reversal) {
+    reversal.covers(:old, given_up_at, given_up_at + plan.limit)
+  }
+
+  claim result.patch.names_its_holdouts()
+  claim if result.reversal is some(reversal) { reversal.names_its_holdouts() }
   claim if result.patch.is_released { result.patch.ends_with_last_step() }
   claim if result.reversal is some(reversal) and reversal.is_released {
     reversal.ends_with_last_step()
@@ -98,22 +129,12 @@ pub fn rehearse(program: Program, plan: Plan) -> Outcome {
   Outcome { patch, reversal: transition(edit kernel, program, backward) }
 }
 
-// What running some tasks up to a time leaves alone, which includes the first `count` tasks.
-spec fn keeps(before: Kernel, after: Kernel, count: Int, until: Micros) -> Bool {
-  after.target == before.target
-    and after.aimed_at == before.aimed_at
-    and after.released == before.released
-    and after.horizon <= max(before.horizon, until)
-    and count <= min(before.tasks.size, after.tasks.size)
-    and every at in 0..count { identical(after.tasks[at], before.tasks[at]) }
-}
-
 // Runs every task up to a time, and switches none.
 fn advance(edit kernel: Kernel, program: Program, until: Micros) {
-  claim keeps(old kernel, kernel, 0, until)
+  claim keeps(old kernel, kernel, 0, until) and has_run_from(kernel, 0, until)
 
   for index in reverse 0..kernel.tasks.size {
-    invariant keeps(old kernel, kernel, index, until)
+    invariant keeps(old kernel, kernel, index, until) and has_run_from(kernel, index, until)
 
     advance_family(edit kernel, program, index, until)
   }
@@ -122,11 +143,30 @@ fn advance(edit kernel: Kernel, program: Program, until: Micros) {
 // The same, for one task and each child that it forks.
 fn advance_family(edit kernel: Kernel, program: Program, eldest: Size, until: Micros) {
   proved require eldest < kernel.tasks.size
+  spec had_run = has_run_from(old kernel, eldest + 1, until)
+  spec has_switched = (old kernel).tasks[eldest].stack.version == (old kernel).target
+  spec was_settled = is_settled_from(old kernel, eldest + 1, until)
   claim keeps(old kernel, kernel, eldest, until)
+  claim if had_run { has_run_from(kernel, eldest, until) }
+  claim if has_switched { kernel.pending() == (old kernel).pending() }
+  claim if has_switched and was_settled { is_settled_from(kernel, eldest, until) }
 
   var index = eldest, ancestors = List<Size>()
   loop {
     invariant keeps(old kernel, kernel, eldest, until) and eldest <= index < kernel.tasks.size
+    invariant if had_run {
+      every at in eldest..kernel.tasks.size {
+        at == index or ancestors.has(at) or kernel.tasks[at].clock > until
+      }
+    }
+
+    invariant if has_switched {
+      kernel.pending() == (old kernel).pending()
+        and kernel.tasks[index].stack.version == kernel.target
+        and every ancestor in ancestors { kernel.tasks[ancestor].stack.version == kernel.target }
+    }
+
+    invariant if has_switched and was_settled { is_settled_from(kernel, eldest, until) }
     invariant every ancestor in ancestors { eldest <= ancestor < index }
     invariant every a in 0..ancestors.size {
       every b in 0..a { ancestors[b] < ancestors[a] }
@@ -146,7 +186,10 @@ fn advance_family(edit kernel: Kernel, program: Program, eldest: Size, until: Mi
 
 fn transition(edit kernel: Kernel, program: Program, phase: Phase) -> Transition {
   proved require kernel.released is none and kernel.horizon <= phase.start <= phase.deadline
+  proved require has_run_from(kernel, 0, phase.start)
   claim result.is_released == result.holdouts.is_empty()
+  claim result.holdouts == kernel.tasks.filter(each => each.stack.version != phase.target)
+  claim result.covers(phase.target, phase.start, phase.deadline) and result.names_its_holdouts()
   claim result.is_released == (kernel.released is not none)
   claim result.all_tasks == kernel.tasks + kernel.exited
   claim if result.is_released { result.ends_with_last_step() }
@@ -166,6 +209,8 @@ fn transition(edit kernel: Kernel, program: Program, phase: Phase) -> Transition
   for index in reverse 0..kernel.tasks.size {
     invariant keeps(aimed, kernel, index, deadline)
     invariant record.target == target and record.start == start
+    invariant is_settled_from(kernel, index, deadline)
+    invariant record.tally.leaves(kernel.pending())
 
     if kernel.tasks[index].stack.version == target { continue }
     if kernel.tasks[index].stack.is_safe() {
@@ -194,6 +239,12 @@ fn follow(
   edit record: Transition,
 ) {
   proved require eldest < kernel.tasks.size and kernel.tasks[eldest].last_step() <= phase.start
+  proved require kernel.tasks[eldest].stack.version != kernel.target
+    and not kernel.tasks[eldest].stack.is_safe()
+  proved require is_settled_from(kernel, eldest + 1, phase.deadline)
+  proved require record.tally.leaves(kernel.pending())
+  claim record.tally.leaves(kernel.pending())
+  claim is_settled_from(kernel, eldest, phase.deadline)
   claim keeps(old kernel, kernel, eldest, phase.deadline)
   claim record.target == old record.target and record.start == old record.start
 
@@ -208,9 +259,11 @@ fn follow(
       every b in 0..a { family[b].index < family[a].index }
     }
 
-    invariant every each in family {
-      eldest <= each.index < kernel.tasks.size
-        and kernel.tasks[each.index].is_in_step_with(each.watch)
+    invariant every each in family { eldest <= each.index and can_go_on(kernel, each) }
+    invariant record.tally.leaves(kernel.pending())
+    invariant every at in eldest..kernel.tasks.size {
+      is_settled(kernel.tasks[at], kernel.target, phase.deadline)
+        or any each in family { each.index == at }
     }
 
     index = follower.index

@@ -18,6 +18,7 @@ pub type Task {
   // same, one pass of a loop is exactly like the next.
   episode: Int = 0,
   last_steps: ProofOnly<LastSteps> = proof_only(LastSteps {}),
+  pub readonly has_exited: ProofOnly<Bool> = proof_only(false),
 }
   // Its clock never goes back past a step that it has taken, even when a nudge cuts a sleep short.
   claim @last_step() <= @clock
@@ -109,6 +110,12 @@ pub fn Task.run(
   proved require @is_in_step_with(watch)
   claim @stack.version == old @stack.version
   claim if result == :safe { @stack.is_safe() }
+  claim if result == :exited { @has_exited }
+  claim if target is not none and target != @stack.version and not (old @stack).is_safe() {
+    @stack.is_safe() == (result == :safe)
+  }
+
+  claim if target is none { result != :safe }
 
   // Its steps are on its own version, and none is after `until`.
   claim every version: Version {
@@ -159,7 +166,10 @@ pub fn Task.run(
         @stack.unwind()
         if is_pending { return :safe }
       }
-      :exit => return :exited
+      :exit => {
+        @has_exited = proof_only(true)
+        return :exited
+      }
     }
   }
 
