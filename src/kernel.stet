@@ -88,6 +88,7 @@ pub fn Kernel.run_pending(
 ) -> Pause {
   require @tasks[index].stack.version != @target
   proved require index < @tasks.size and @tasks[index].is_in_step_with(watch)
+  proved require @tasks[index].holds_up(@target)
 
   @horizon = proof_only(max(@horizon, until))
   @tasks[index].run(program, @target, until, edit watch)

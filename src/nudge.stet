@@ -13,6 +13,8 @@ pub fn Nudger.off() -> Nudger {
 }
 
 pub fn Nudger.new(start: Micros, period: Period?) -> Nudger {
+  claim result.next == if period is some(length) { start + length } else { endless }
+
   if period is some(length) {
     Nudger { next: start + length, period: length }
   } else {

@@ -75,7 +75,7 @@ spec fn Tally.leaves(self, remaining: Int) -> Bool {
 }
 
 spec fn is_held(task: Task, target: Version, time: Micros) -> Bool {
-  task.stack.version != target and not task.stack.is_safe() and task.clock > time
+  task.holds_up(target) and task.clock > time
 }
 
 pub data Outcome { patch: Transition, reversal: Transition? = none }
@@ -239,8 +239,7 @@ fn follow(
   edit record: Transition,
 ) {
   proved require eldest < kernel.tasks.size and kernel.tasks[eldest].last_step() <= phase.start
-  proved require kernel.tasks[eldest].stack.version != kernel.target
-    and not kernel.tasks[eldest].stack.is_safe()
+  proved require kernel.tasks[eldest].holds_up(kernel.target)
   proved require is_settled_from(kernel, eldest + 1, phase.deadline)
   proved require record.tally.leaves(kernel.pending())
   claim record.tally.leaves(kernel.pending())

@@ -41,6 +41,10 @@ pub spec fn Task.last_step_on(self, version: Version) -> Micros {
 
 pub spec fn Task.last_step(self) -> Micros { max(@last_steps.on_old, @last_steps.on_new) }
 
+pub spec fn Task.holds_up(self, target: Version?) -> Bool {
+  target is not none and target != @stack.version and not @stack.is_safe()
+}
+
 // Whether a run that goes on from here can't get a nudge that's already in its past.
 pub spec fn Task.is_in_step_with(self, watch: Watch) -> Bool {
   watch.nudger.next >= if watch.joined_at is none { @clock } else { @last_step() }
@@ -108,14 +112,15 @@ pub fn Task.run(
   edit watch: Watch,
 ) -> Pause {
   proved require @is_in_step_with(watch)
+  proved require watch.nudger.next == endless or @holds_up(target)
   claim @stack.version == old @stack.version
   claim if result == :safe { @stack.is_safe() }
   claim if result == :exited { @has_exited }
-  claim if target is not none and target != @stack.version and not (old @stack).is_safe() {
-    @stack.is_safe() == (result == :safe)
-  }
+  claim if (old self).holds_up(target) { @stack.is_safe() == (result == :safe) }
 
-  claim if target is none { result != :safe }
+  claim if target is none {
+    result != :safe and watch.nudger.woken == old watch.nudger.woken
+  }
 
   // Its steps are on its own version, and none is after `until`.
   claim every version: Version {
@@ -186,6 +191,11 @@ inline fn Task.spend(
   edit watch: Watch,
 ) {
   proved require @last_step() <= min(due, watch.nudger.next)
+  proved require watch.nudger.next == endless or (is_pending and not @stack.is_safe())
+
+  // Only an interruptible sleeper that's holding things up is woken, and none is kept late.
+  claim @clock == due
+    or (@clock < due and spend.activity == :sleep and is_pending and not @stack.is_safe())
 
   @last_spend = spend
   @clock = watch.nudger.end_of(spend.activity, due, until)

@@ -28,7 +28,6 @@ spec fn is_settled_from(kernel: Kernel, first: Int, deadline: Micros) -> Bool {
 // Whether a follower's task is still holding things up, and can be run with its watch.
 spec fn can_go_on(kernel: Kernel, follower: Follower) -> Bool {
   kernel.tasks.get(follower.index) is some(task)
-    and task.stack.version != kernel.target
-    and not task.stack.is_safe()
+    and task.holds_up(kernel.target)
     and task.is_in_step_with(follower.watch)
 }
