@@ -5,6 +5,9 @@ import ./slowest { Latecomer }
 import ./task { Delay, Task }
 
 pub fn render(program: Program, plan: Plan, outcome: Outcome) -> Text {
+  // Whether to say "never" is always judged by the nudges that the rehearsal had.
+  claim before Task.is_trapped(_, is_nudged) { is_nudged == (plan.nudge_every is not none) }
+
   var out = "{verdict("patch", plan, outcome.patch)}\n"
   if outcome.reversal is some(reversal) {
     out.add("{verdict("reversal", plan, reversal)}\n")

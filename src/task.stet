@@ -24,6 +24,12 @@ pub type Task {
   claim @last_step() <= @clock
   claim @last_spend is not none or @last_step() == @clock
 
+  // Its loops nest inside each other, and inside the calls that it's still in.
+  claim every each in @loops { each.depth <= @stack.frames.size }
+  claim every inner in 0..@loops.size {
+    every outer in 0..inner { @loops[outer].depth <= @loops[inner].depth }
+  }
+
 // When a task last took a step on each version, or 0 if it never has.
 spec data LastSteps { on_old: Micros = 0, on_new: Micros = 0 }
 
@@ -97,10 +103,23 @@ pub fn Task.switch_to(edit self, target: Version) {
 
 // Whether the task is already in a wait or a loop that will keep it in a replaced routine for good.
 pub fn Task.is_trapped(self, is_nudged: Bool) -> Bool {
+  claim result == (@waits_for_good(is_nudged) or @loops_for_good())
+
   outermost = @stack.frames.find_where(frame => frame.version is not none) else return false
   will_be_woken = is_nudged and @last_spend?.activity == :sleep
   (@clock == endless and not will_be_woken)
     or @loops.any(each => each.passes_left is none and each.depth > outermost)
+}
+
+spec fn Task.waits_for_good(self, is_nudged: Bool) -> Bool {
+  not @stack.is_safe() and @clock == endless and not (is_nudged and @last_spend?.activity == :sleep)
+}
+
+spec fn Task.loops_for_good(self) -> Bool {
+  any each in @loops {
+    each.passes_left is none
+      and any at, frame in @stack.frames { at < each.depth and frame.version is not none }
+  }
 }
 
 // Takes each step that's due by `until`. A task that isn't on `target` stops as soon as it's safe.
@@ -122,6 +141,15 @@ pub fn Task.run(
     result != :safe and watch.nudger.woken == old watch.nudger.woken
   }
 
+  // However long a trapped task runs, it doesn't become safe or exit, and it's still trapped.
+  claim every is_nudged: Bool {
+    if (old self).is_trapped(is_nudged)
+        and (is_nudged or old watch.nudger.next == endless)
+        and until < endless {
+      result is :out_of_time | :forked(_) and @is_trapped(is_nudged) and not @stack.is_safe()
+    }
+  }
+
   // Its steps are on its own version, and none is after `until`.
   claim every version: Version {
     version == @stack.version or @last_step_on(version) == (old self).last_step_on(version)
@@ -141,6 +169,16 @@ pub fn Task.run(
   }
 
   while @clock <= until {
+    invariant @clock > until or (watch.joined_at is none and @clock <= watch.nudger.next)
+    invariant if (old self).loops_for_good() { @loops_for_good() }
+    invariant every is_nudged: Bool {
+      if (old self).waits_for_good(is_nudged)
+          and (is_nudged or old watch.nudger.next == endless)
+          and until < endless {
+        @waits_for_good(is_nudged)
+      }
+    }
+
     @last_steps = proof_only(@last_steps.after_step(@stack.version, @clock))
     at = @next
     @next += 1
@@ -148,6 +186,7 @@ pub fn Task.run(
       :enter(id) => @next = @stack.enter(id, program.routines[id], @next)
       :resume => @next = @stack.innermost().return_to
       :leave => {
+        @check_loops_end(@stack.frames.size)
         @stack.leave()
         if is_pending and @stack.is_safe() { return :safe }
       }
@@ -168,10 +207,12 @@ pub fn Task.run(
         return :forked(script)
       }
       :unwind => {
+        @check_loops_end(0)
         @stack.unwind()
         if is_pending { return :safe }
       }
       :exit => {
+        @check_loops_end(0)
         @has_exited = proof_only(true)
         return :exited
       }
@@ -179,6 +220,13 @@ pub fn Task.run(
   }
 
   :out_of_time
+}
+
+// The compiler puts no way out of a loop but its `again`. "Will never switch" depends on that.
+inline fn Task.check_loops_end(self, depth: Size) {
+  if @loops.last() is some(innermost) and innermost.depth >= depth {
+    panic("a loop ends before the call or the script that it's in")
+  }
 }
 
 inline fn Task.spend(
