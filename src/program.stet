@@ -3,6 +3,7 @@ import graph { Graph }
 
 // A time since the kernel booted, or a length of time, in microseconds.
 pub type Micros = Int
+pub type Span = Micros where it >= 0
 
 // Later than any rehearsal can end, since each of its lengths is at most 2^60.
 pub const endless: Micros = Int.max_value()

@@ -10,11 +10,9 @@ part proofs/rehearsal
 
 import ./kernel { Kernel }
 import ./nudge { Nudger, Period }
-import ./program { Micros, Program, Version }
+import ./program { Micros, Program, Span, Version }
 import ./slowest { Latecomer, Slowest }
 import ./task { Task, Watch }
-
-pub type Span = Micros where it >= 0
 
 pub data Plan {
   patch_at: Span = 0,
