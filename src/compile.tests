@@ -43,6 +43,13 @@ test "every call has to follow the call graph" {
     == "s:6: the call graph has no call from a to b"
 }
 
+test "the graph holds in a replacement and in a loop too" {
+  expect mistake_in("routine a\nroutine b\nreplace a\n call b")
+    == "s:4: the call graph has no call from a to b"
+  expect mistake_in("routine a\nroutine b\ntask t\n call a\n  repeat 2\n   call b")
+    == "s:6: the call graph has no call from a to b"
+}
+
 test "nothing is declared twice" {
   expect mistake_in("routine a\nroutine a") == "s:2: there's already a routine a"
   expect mistake_in("routine a\nreplace a\nreplace a") == "s:3: a is already replaced"
@@ -81,6 +88,11 @@ test "only a script forks, and only a child unwinds" {
   expect mistake_in(
     each("task t\n run 1s\n run 1s\n unwind", "task t\n fork c\n  repeat 2\n   unwind")
   ) == "s:4: `unwind` has to be directly under `fork`"
+}
+
+test "a child can't unwind from inside a call of its own, which it would then return from" {
+  expect mistake_in("routine a\ntask t\n fork c\n  call a\n   unwind")
+    == "s:5: `unwind` has to be directly under `fork`"
 }
 
 test "a child's calls start from its parent's routine, until it unwinds" {

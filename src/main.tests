@@ -176,6 +176,17 @@ test "only the slowest are listed, the latest first" with scenarios {
   })
 }
 
+test "ten are listed by default, and ties go by the scenario and then by fork time" with scenarios {
+  with_tool(() => {
+    // The first nudge wakes them all.
+    tasks = "task z\n call vfs_read\n  repeat 8\n   run 1s\n   fork c\n    sleep 1h\n  sleep 1h\n"
+      + ["b", "a"].map(name => "task {name}\n call vfs_read\n  sleep 1h\n").join("")
+    listed = rehearse(tasks).stdout.lines().filter(line => line.ends_with("at 15s, after 1 nudge"))
+    expect listed.map(line => line.cut(':').0.trim()).join(", ")
+      == "z, {[1, 2, 3, 4, 5, 6, 7, 8].map(n => "z/c (forked at {n}.000004s)").join(", ")}, b"
+  })
+}
+
 test "a replaced routine that no task reaches is pointed out" with scenarios {
   with_tool(() => {
     tasks = "replace pipe_wait\nreplace nfs_wait\nroutine a calls vfs_read\n call vfs_read\ntask t\n fork c\n  call a"

@@ -14,6 +14,8 @@ test "a routine's own code can't lead back to it, on either version" {
 test "an endless loop has to take time, on either version" {
   timeless = "this repeats forever in no time, so it needs a run, sleep or block"
   expect mistake_in("task t\n run 1s\n repeat forever\n run 1s") == "s:3: {timeless}"
+  expect mistake_in("routine a\n repeat forever") == "s:2: {timeless}"
+  expect mistake_in("routine a\nreplace a\n repeat forever") == "s:3: {timeless}"
   expect mistake_in("task t\n repeat 3") == "no mistake"
 
   looping = "task t\n repeat forever\n  call a\nroutine a calls b\n call b\nroutine b\n run 1us\n"

@@ -110,6 +110,16 @@ test "a child misses the nudge that woke its parent" {
     == 30 * second
 }
 
+test "children that switch and then exit don't pile up in the table" {
+  server = "task a\n call read\n  repeat 1000\n   run 1ms\n   fork c\n    unwind\n    run 1ms"
+  compiled = program_of(graph + server)
+  var kernel = Kernel.boot(compiled)
+  advance(edit kernel, compiled, 0)
+  phase = Phase { target: :new, start: 0, deadline: 60 * second, nudge_every: none, slowest: 0 }
+  expect transition(edit kernel, compiled, phase).tally.forked == 1000
+  expect kernel.tasks.size == 1
+}
+
 fn reversing(tasks: Str) -> Outcome {
   rehearse(program_of(graph + tasks), Plan { ..nudging, reverse_after: 20 * second })
 }
