@@ -131,11 +131,7 @@ pub fn rehearse(program: Program, plan: Plan) -> Outcome {
 fn advance(edit kernel: Kernel, program: Program, until: Micros) {
   claim keeps(old kernel, kernel, 0, until) and has_run_from(kernel, 0, until)
 
-  for index in reverse 0..kernel.tasks.size {
-    invariant keeps(old kernel, kernel, index, until) and has_run_from(kernel, index, until)
-
-    advance_family(edit kernel, program, index, until)
-  }
+  for index in reverse 0..kernel.tasks.size { advance_family(edit kernel, program, index, until) }
 }
 
 // The same, for one task and each child that it forks.
