@@ -29,8 +29,12 @@ SPEC.md is a brief, so these were decided here. Each can change a verdict.
   one sleep at most, and one that finds a task running or blocked is lost.
 - A replacement's steps are all of its code. One that has none takes no time.
 - A routine's own code can't lead back to it. A script can nest a routine inside itself.
-- "Will never switch" is said only of a task that's already in an endless wait or loop inside a
-  replaced routine. One that would reach such a step after the limit is just a holdout.
+- "Will never switch" is said of just those tasks that are already in an endless wait or loop inside
+  a replaced routine. One that would reach such a step after the limit is just a holdout. While
+  nudges are on, `sleep forever` isn't endless, even if the next nudge comes after the limit.
+- The last tasks to leave are listed latest first. Ties among them, and all the holdouts, go by the
+  order of their `task` or `fork` lines and then by fork time. Children that one line forks at one
+  instant are in no set order. A child that leaves at the instant it's forked isn't listed.
 - "Not rehearsed" lists the replaced routines that no script or old code leads to. It doesn't ask
   whether a call is reached in time, and doesn't change the exit code.
 - A scenario with no `replace` or no `task` is an error, so a forgotten file can't pass for success.

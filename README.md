@@ -72,22 +72,49 @@ Sections can be in one file or several, in any order. Indent with spaces. `#` be
 Tasks don't wait for locks or for a processor, so a rehearsal is only as true as its scripts.
 
 ## What's proved
-- No task has old and new versions of patched routines on its stack together, and a call of a
-  replaced routine goes to the code for the task's own version.
+These hold for a patch and for its reversal, in every rehearsal that runs to its end. They're about
+the compiled scenario and the results that the report is made from. They don't cover reading the
+files, following the scripts or wording the report.
+
+- No task has old and new versions of patched routines on its stack together. Entering a replaced
+  routine picks the code for the task's own version.
 - A task's mask says that it's safe exactly when no replaced routine is on its stack, and it never
   switches otherwise.
 - A child starts on its parent's version.
-- The count for each version is the number of tasks on it. Code is released only when its count is
-  zero, and no task is on that version afterward.
-- A patch or a reversal finishes exactly when it has no holdouts. A reversal is tried exactly when
-  it was asked for and the old code hasn't been released.
-- A nudge can only shorten a sleep, and never changes a run or a block.
+- The count for each version is the number of tasks on it, and a task is only dropped once it has
+  exited. Code is released only when its count is zero, and no task is on that version afterward.
+- The completion time is the last instant at which any task took a step on the code that's released,
+  or the start if that's later. That includes children and tasks that have exited. It's never past
+  the limit. When each step falls is only tested.
+- A patch or a reversal finishes exactly when it has no holdouts. Every task that's left on the
+  outgoing code is one, and each has been run to the limit and is still in a replaced routine. The
+  tasks at the start and those forked add up to those that switched, exited or held out.
+- A reversal is tried exactly when it was asked for and the old code hasn't been released.
+- A nudge only wakes an interruptible sleeper that is holding things up, and can only shorten its
+  sleep. That each such sleeper gets every nudge, on time, is only tested.
+- A task is judged trapped exactly when it's already in an endless wait or loop inside a replaced
+  routine, and the report asks that with the rehearsal's own setting for nudges. However much longer
+  a trapped task runs, it doesn't become safe or exit. That relies on the first check under "Checked
+  at run time". Turning this judgment into "never" is only tested.
+- Of the tasks that are offered to the list of the last to leave, it keeps the latest, in order.
+  Which tasks are offered is only tested.
+
+## Checked at run time
+The command stops with a panic, and gives no verdict, if one of these fails.
+
+- No task leaves a loop by returning, unwinding or exiting.
+- Each return has a call, and only a task that has yet to move is switched.
+- Arithmetic doesn't overflow, and indexes are in range.
 
 ## What's only tested
-The rest is tested, mostly against a plain model that moves all the tasks a microsecond at a time,
-on 10,000 random scenarios. That covers following the scripts (when each task calls, returns, forks
-and exits), all the times and totals in a report, who is nudged and when, and "will never switch".
-Reading the files and wording the report are tested by examples. Arithmetic is checked at run time.
+Whole reports are compared with those of a plain model, which moves all the tasks a microsecond at a
+time, on 10,000 random scenarios. That covers following the scripts (when each task calls, returns,
+forks and exits), skipping loops, who is nudged and when, and every verdict, time, total, line number
+and stack, in order. Another 150 runs go through the command itself, with its options and exit codes.
+The model also runs on past the limit, to see that a task that "will never switch" doesn't.
+
+The model's scenarios have four routines, and last well under a millisecond. Long times, large
+scenarios, several files and the refusal of bad input are tested by examples.
 
 ## Speed
 The safety check compares one 64-bit mask with zero, and a loop's identical passes are skipped in one

@@ -93,6 +93,8 @@ pub fn rehearse(program: Program, plan: Plan) -> Outcome {
 
   claim result.patch.names_its_holdouts()
   claim if result.reversal is some(reversal) { reversal.names_its_holdouts() }
+
+  // The completion time, which the change office signs off, is neither too early nor too late.
   claim if result.patch.is_released { result.patch.ends_with_last_step() }
   claim if result.reversal is some(reversal) and reversal.is_released {
     reversal.ends_with_last_step()

@@ -136,7 +136,6 @@ pub fn Task.run(
   claim if result == :safe { @stack.is_safe() }
   claim if result == :exited { @has_exited }
   claim if (old self).holds_up(target) { @stack.is_safe() == (result == :safe) }
-
   claim if target is none {
     result != :safe and watch.nudger.woken == old watch.nudger.woken
   }
