@@ -109,9 +109,10 @@ The command stops with a panic, and gives no verdict, if one of these fails.
 ## What's only tested
 Whole reports are compared with those of a plain model, which moves all the tasks a microsecond at a
 time, on 10,000 random scenarios. That covers following the scripts (when each task calls, returns,
-forks and exits), skipping loops, who is nudged and when, and every verdict, time, total, line number
-and stack, in order. Another 150 runs go through the command itself, with its options and exit codes.
-The model also runs on past the limit, to see that a task that "will never switch" doesn't.
+forks and exits), skipping loops, who is nudged and when, and every verdict, time, total, line
+number and stack, in order. Another 150 runs go through the command itself, with its options and
+exit codes. The model also runs on past the limit, to see that a task that "will never switch"
+doesn't.
 
 The model's scenarios have four routines, and last well under a millisecond. Long times, large
 scenarios, several files and the refusal of bad input are tested by examples.
