@@ -120,6 +120,26 @@ test "children that switch and then exit don't pile up in the table" {
   expect kernel.tasks.size == 1
 }
 
+test "a child that has switched isn't followed to the limit, long after the patch has finished" {
+  daemon = """
+    task init
+      call read
+        run 1s
+        fork server
+          unwind
+          repeat forever
+            run 100ms
+            fork session
+              sleep 1h
+    """
+  compiled = program_of(graph + daemon)
+  var kernel = Kernel.boot(compiled)
+  advance(edit kernel, compiled, 0)
+  phase = Phase { target: :new, start: 0, deadline: 600 * second, nudge_every: none, slowest: 0 }
+  expect transition(edit kernel, compiled, phase).end == second
+  expect kernel.tasks.size < 20
+}
+
 fn reversing(tasks: Str) -> Outcome {
   rehearse(program_of(graph + tasks), Plan { ..nudging, reverse_after: 20 * second })
 }
