@@ -1,4 +1,6 @@
+import random
 import ./helpers { program_of }
+import ./worlds { random_plan, random_world, world_of_daemons }
 
 const second = 1_000_000
 const graph = "routine sys calls read other\nroutine read calls wait read\nreplace read\n"
@@ -138,6 +140,37 @@ test "a child that has switched isn't followed to the limit, long after the patc
   phase = Phase { target: :new, start: 0, deadline: 600 * second, nudge_every: none, slowest: 0 }
   expect transition(edit kernel, compiled, phase).end == second
   expect kernel.tasks.size < 20
+}
+
+// Moves a copy of the kernel's tasks, and returns how far each one that's left has been run.
+fn clocks_after(kernel: Kernel, compiled: Program, phase: Phase, limit: Micros) -> List<Micros> {
+  var moved = copy kernel
+  _ = transition(edit moved, compiled, Phase { ..phase, deadline: phase.start + limit })
+  moved.tasks.map(task => task.clock)
+}
+
+test "a patch or a reversal that finishes early takes the same work, however long the limit is" {
+  set_time_limit(120s)
+  var finished = Map<Version, Int>()
+  for seed in 0..5000 {
+    var rng = random.new(seed)
+    world = if seed % 2 == 0 { random_world(edit rng) } else { world_of_daemons(edit rng) }
+    compiled = program_of(world.text())
+    Plan { patch_at, limit, nudge_every, slowest, .. } = random_plan(edit rng)
+    var kernel = Kernel.boot(compiled)
+    for (target, start) in [(Version.new, patch_at), (Version.old, patch_at + limit)] {
+      advance(edit kernel, compiled, start)
+      before = kernel
+      phase = Phase { target, start, deadline: start + limit, nudge_every, slowest }
+      if not transition(edit kernel, compiled, phase).is_released { continue }
+      expect clocks_after(before, compiled, phase, 200)
+        == clocks_after(before, compiled, phase, 250)
+      finished.increment(target)
+      break
+    }
+  }
+
+  expect finished[:new] >= 500 and finished[:old] >= 100
 }
 
 fn reversing(tasks: Str) -> Outcome {

@@ -38,6 +38,18 @@ pub fn random_world(edit rng: Rng) -> World {
   world
 }
 
+// The same, but each task's steps go to a child that's started from inside a routine, and unwinds.
+pub fn world_of_daemons(edit rng: Rng) -> World {
+  var world = World { ..random_world(edit rng), lines: [] }
+  for edit script in world.tasks {
+    daemon = Step.fork("daemon", [Step.unwind] + script, 0)
+    script = [spend(edit rng), :call(rng.below(routine_count), [spend(edit rng), daemon])]
+  }
+
+  world.write()
+  world
+}
+
 pub fn random_plan(edit rng: Rng) -> Plan {
   limit = rng.below(50)
   Plan {
