@@ -141,11 +141,10 @@ fn advance_family(edit kernel: Kernel, program: Program, eldest: Size, until: Mi
   proved require eldest < kernel.tasks.size
   spec had_run = has_run_from(old kernel, eldest + 1, until)
   spec has_switched = (old kernel).tasks[eldest].stack.version == (old kernel).target
-  spec was_settled = is_settled_from(old kernel, eldest + 1, until)
   claim keeps(old kernel, kernel, eldest, until)
   claim if had_run { has_run_from(kernel, eldest, until) }
   claim if has_switched { kernel.pending() == (old kernel).pending() }
-  claim if has_switched and was_settled { is_settled_from(kernel, eldest, until) }
+  claim if has_switched { stays_settled(old kernel, kernel, eldest) }
 
   var index = eldest, ancestors = List<Size>()
   loop {
@@ -162,7 +161,7 @@ fn advance_family(edit kernel: Kernel, program: Program, eldest: Size, until: Mi
         and every ancestor in ancestors { kernel.tasks[ancestor].stack.version == kernel.target }
     }
 
-    invariant if has_switched and was_settled { is_settled_from(kernel, eldest, until) }
+    invariant if has_switched { stays_settled(old kernel, kernel, eldest) }
     invariant every ancestor in ancestors { eldest <= ancestor < index }
     invariant every a in 0..ancestors.size {
       every b in 0..a { ancestors[b] < ancestors[a] }
@@ -264,6 +263,7 @@ fn follow(
     index = follower.index
     var watch = follower.watch
     pause = kernel.run_pending(index, program, phase.deadline, edit watch)
+    prove is_settled_from(kernel, index + 1, phase.deadline)
     match pause {
       :forked(script) => {
         record.tally.forked += 1
@@ -272,11 +272,18 @@ fn follow(
         family.push(Follower { index: child, watch: Watch { nudger: watch.nudger.for_child() } })
       }
       :safe => {
+        left_at = kernel.tasks[index].clock
         record.note_departure(kernel.tasks[index], watch, has_exited: false)
-        kernel.switch(index, kernel.tasks[index].clock)
+        kernel.switch(index, left_at)
 
-        // A holdout may fork millions of children, so let this one exit if it's going to.
-        if index != eldest { advance_family(edit kernel, program, index, phase.deadline) }
+        // A holdout may fork millions of children, so let this one exit if it's going to. It gets
+        // as long again as the transition has taken, since the deadline may be far past the end.
+        if index != eldest {
+          until = min(left_at + (left_at - phase.start), phase.deadline)
+          advance_family(edit kernel, program, index, until)
+        }
+
+        prove is_settled_from(kernel, index, phase.deadline)
       }
       :exited => {
         record.note_departure(kernel.tasks[index], watch, has_exited: true)

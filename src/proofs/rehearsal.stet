@@ -25,6 +25,13 @@ spec fn is_settled_from(kernel: Kernel, first: Int, deadline: Micros) -> Bool {
   every at, each in kernel.tasks { at < first or is_settled(each, kernel.target, deadline) }
 }
 
+// Whatever the deadline, if the tasks after `first` were settled, all those from it on now are.
+spec fn stays_settled(before: Kernel, after: Kernel, first: Int) -> Bool {
+  every deadline: Micros {
+    if is_settled_from(before, first + 1, deadline) { is_settled_from(after, first, deadline) }
+  }
+}
+
 // Whether a follower's task is still holding things up, and can be run with its watch.
 spec fn can_go_on(kernel: Kernel, follower: Follower) -> Bool {
   kernel.tasks.get(follower.index) is some(task)
