@@ -250,6 +250,15 @@ test "a long loop is skipped over, and still ends at the exact time" {
   expect patching(timeless).end == second
 }
 
+test "calls that take no time aren't followed one by one" {
+  var code = "replace f0\n"
+  for id in 0..60 {
+    code.add("routine f{id} calls f{id + 1}\n call f{id + 1}\n call f{id + 1}\n")
+  }
+
+  expect patching(code + "task a\n call f0\n  run 1s").end == second
+}
+
 test "skipping a loop loses no nudge" {
   // Each nudge lands inside a sleep, since 15s isn't a multiple of 13us.
   patch = patching("task a\n call read\n  repeat forever\n   sleep 13us", nudging)
