@@ -1,4 +1,4 @@
-import random
+import random { Rng }
 import ./helpers { program_of }
 import ./worlds { random_plan, random_world, world_of_daemons }
 
@@ -257,6 +257,39 @@ test "calls that take no time aren't followed one by one" {
   }
 
   expect patching(code + "task a\n call f0\n  run 1s").end == second
+}
+
+// Code in which there are far too many ways down from w0 to w100 to follow. It takes no time on one
+// version, and may on the other.
+fn web_of_calls(edit rng: Rng, timeless_on: Version) -> Text {
+  var code = ""
+  for id in 0..99 {
+    for keyword in ["routine", "replace"].first_items(rng.between(1, 2)) {
+      code.add("{keyword} w{id} calls w{id + 1} w{id + 2}\n")
+      for _ in 0..rng.between(2, 3) {
+        if rng.chance(0.3) { code.add(" repeat {rng.between(1, 1 << 60)}\n ") }
+        code.add(" call w{id + rng.between(1, 2)}\n")
+      }
+    }
+  }
+
+  other = if timeless_on == :old {
+    "routine w100\nreplace w100"
+  } else {
+    "replace w100\nroutine w100"
+  }
+
+  code + if rng.chance(0.5) { "{other}\n run 1s\n" } else { "" }
+}
+
+test "code that takes no time holds up neither a task nor the rehearsal, on either version" {
+  var rng = random.new(each(0..50))
+  top = "routine top calls w0\nreplace top\n"
+  steps = " call top\n  call w0\n  block 30s\n  call w0\n"
+  expect patching(top + web_of_calls(edit rng, :old) + "task a\n{steps}").end == 30 * second
+
+  switched = top + web_of_calls(edit rng, :new) + "task a\n run 1s\n{steps}"
+  expect reversing(stuck + switched).reversal?.end == 31 * second
 }
 
 test "skipping a loop loses no nudge" {
