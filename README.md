@@ -118,6 +118,7 @@ The model's scenarios have four routines, and last well under a millisecond. Lon
 scenarios, several files and the refusal of bad input are tested by examples.
 
 ## Speed
-The safety check compares one 64-bit mask with zero, and a loop's identical passes are skipped in one
-jump. Rehearsing 100,000 busy tasks in a graph of 50,000 routines takes about a quarter of a second,
-and following six million forks takes under a second.
+The safety check compares one 64-bit mask with zero, a loop's identical passes are skipped in one
+jump, and so is a routine's code if it takes no time. Rehearsing 100,000 busy tasks in a graph of
+50,000 routines takes about a quarter of a second, and following six million forks takes under a
+second.

@@ -53,7 +53,7 @@ pub fn compile(sources: [Source]) -> Program {
     compiler.close_blocks(0)
   }
 
-  progress.check(compiler.program)
+  progress.mark_and_check(edit compiler.program)
   take compiler.program
 }
 

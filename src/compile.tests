@@ -21,9 +21,14 @@ test "a scenario compiles, in any order and from several files" {
     :resume,
   ]
   expect compiled.routines == [
-    Routine { name: "c", entry: 0 },
-    Routine { name: "a", entry: 11, replacement: Replacement { entry: 8, bit: 0 } },
-    Routine { name: "b", entry: 0 },
+    Routine { name: "c", entry: 0, takes_time: [false, false] },
+    Routine {
+      name: "a",
+      entry: 11,
+      replacement: Replacement { entry: 8, bit: 0 },
+      takes_time: [true, false],
+    },
+    Routine { name: "b", entry: 0, takes_time: [false, false] },
   ]
   expect compiled.describe(compiled.places[3]) == "t:5"
   expect compiled.describe(compiled.places[11]) == "k:4"

@@ -24,8 +24,14 @@ pub fn Version.other(self) -> Version {
 pub type Bit = u8 where it < 64
 
 pub data Replacement { entry: Address, bit: Bit }
-pub data Routine { name: Text, entry: Address, replacement: Replacement? = none }
 pub data Script { name: Text, entry: Address }
+
+pub data Routine {
+  name: Text,
+  entry: Address,
+  replacement: Replacement? = none,
+  takes_time: [Bool; 2] = [true, true],  // Whether its own code does, on each version.
+}
 
 // A sleep is interruptible, and a block isn't.
 pub type Activity = run | sleep | block
@@ -69,6 +75,8 @@ pub fn Program.mistake(self, place: Place, message: Str) -> Mistake {
 pub fn Routine.entry_on(self, version: Version) -> Address {
   if version == :new and @replacement is some(replacement) { replacement.entry } else { @entry }
 }
+
+pub fn Routine.takes_time_on(self, version: Version) -> Bool { @takes_time[Int(version)] }
 
 // The calls that the routines' own code makes on a version.
 pub fn Program.own_calls(self, version: Version) -> Graph {

@@ -1,14 +1,15 @@
-// Refuses a program in which a task could run forever without any time passing.
+// Finds the routines that take no time, and refuses a program in which a task could run forever
+// without any time passing.
 import ./program { Address, Program, Version }
 
-pub fn check(program: Program) {
+pub fn mark_and_check(edit program: Program) {
   for version in Version.all {
-    var takes_time = List.filled(program.routines.size, false)
     for id in callees_first(program, version) {
-      takes_time[id] = check_loops(program, program.routines[id].entry_on(version), takes_time)
+      takes_time = check_loops(program, program.routines[id].entry_on(version), version)
+      program.routines[id].takes_time[Int(version)] = takes_time
     }
 
-    for script in program.scripts { _ = check_loops(program, script.entry, takes_time) }
+    for script in program.scripts { _ = check_loops(program, script.entry, version) }
   }
 }
 
@@ -28,12 +29,12 @@ fn callees_first(program: Program, version: Version) -> List<u32> {
 type OpenLoop { address: Address, is_endless: Bool, spends_before: Int }
 
 // Checks the loops of one routine or script, and returns whether it takes any time.
-fn check_loops(program: Program, entry: Address, takes_time: [Bool]) -> Bool {
+fn check_loops(program: Program, entry: Address, version: Version) -> Bool {
   var spends = 0, loops = List<OpenLoop>()
   program.each_instruction(entry, (address, instruction) => {
     match instruction {
       :spend(_, _) => spends += 1
-      :enter(callee) => spends += Int(takes_time[callee])
+      :enter(callee) => spends += Int(program.routines[callee].takes_time_on(version))
       :repeat(passes) => {
         loops.push(OpenLoop { address, is_endless: passes is none, spends_before: spends })
       }

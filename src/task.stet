@@ -182,7 +182,14 @@ pub fn Task.run(
     at = @next
     @next += 1
     match program.code[at] {
-      :enter(id) => @next = @stack.enter(id, program.routines[id], @next)
+      :enter(id) => {
+        routine = program.routines[id]
+        own_code = @stack.enter(id, routine, @next)
+
+        // Code that takes no time can't fork or make the task safe, so nothing shows that it ran.
+        // It may have more calls than could ever be followed.
+        if routine.takes_time_on(@stack.version) { @next = own_code }
+      }
       :resume => @next = @stack.innermost().return_to
       :leave => {
         @check_loops_end(@stack.frames.size)
