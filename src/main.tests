@@ -210,6 +210,13 @@ test "bad input exits with 2, and gives no verdict" with scenarios {
   })
 }
 
+test "a file whose lines end in CR alone isn't taken for one long comment" with scenarios {
+  with_tool(() => {
+    write_file("more", "# The night shift\rtask stuck\r call vfs_read\r  block forever\r")
+    expect rehearse(reader, "more") == refusal("more:1: a line has to end with LF or CR LF")
+  })
+}
+
 test "a reader that goes away ends the tool with 141" with scenarios {
   with_tool(() => {
     write_file("tasks", reader)
