@@ -1,5 +1,7 @@
-import ./helpers { mistake_in }
+import random
+import ./helpers { mistake_in, program_of }
 import ./program { Mistake }
+import ./worlds { random_world }
 
 test "a scenario compiles, in any order and from several files" {
   tasks = "task t\r\n  call a  # é\r\n\r\n    call b\r\n      sleep 2s\r\n  block forever"
@@ -32,6 +34,36 @@ test "a scenario compiles, in any order and from several files" {
   ]
   expect compiled.describe(compiled.places[3]) == "t:5"
   expect compiled.describe(compiled.places[11]) == "k:4"
+}
+
+// All that Unicode ends a line with. A conversion from a mainframe's text can leave U+0085.
+const line_ends: List<Text> = [
+  "\n",
+  "\r\n",
+  "\r",
+  "\u{b}",
+  "\u{c}",
+  "\u{85}",
+  "\u{2028}",
+  "\u{2029}",
+]
+
+test "no line is lost, whatever the comments say and however the lines end" {
+  var rng = random.new(each(0..100))
+  odd_end = each(line_ends)
+  world = random_world(edit rng)
+  odd_at = rng.below(world.lines.size)
+  var text = ""
+  for at, line in world.lines {
+    comment = ["", "#", " # é\t# task t9", "# … "][rng.below(4)]
+    text.add("{line}{comment}{if at == odd_at { odd_end } else { "\n" }}")
+  }
+
+  if odd_end.ends_with("\n") or mistake_in(text) == "no mistake" {
+    expect program_of(text) == program_of(world.text())
+  } else {
+    expect mistake_in(text).starts_with("s:{odd_at + 1}: ")
+  }
 }
 
 test "every call has to follow the call graph" {
