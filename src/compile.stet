@@ -61,7 +61,11 @@ pub fn compile(sources: [Source]) -> Program {
 fn Compiler.each_line<E>(edit self, file: u32, text: Str, visit: fn(edit Compiler, Line) fails E) {
   for index, whole in text.trim_prefix("\u{feff}").lines() {
     place = Place { file, line: index + 1 }
-    (code, _) = whole.cut('#')
+    (code, comment) = whole.cut('#')
+    if comment is some(words) and has_line_break(words.trim_end()) {
+      fail @program.mistake(place, "a line has to end with LF or CR LF")
+    }
+
     if code.is_blank() { continue }
     if not code.bytes.all(byte => byte is ' '..='~') {
       fail @program.mistake(place, "only a comment may have tabs, or anything but plain ASCII")
@@ -70,6 +74,11 @@ fn Compiler.each_line<E>(edit self, file: u32, text: Str, visit: fn(edit Compile
     indent = code.size - code.trim_start().size
     visit(edit self, Line { place, indent, words: code.words().list() })
   }
+}
+
+// An editor shows what follows one of these as a new line, so a comment mustn't swallow it.
+fn has_line_break(text: Str) -> Bool {
+  text.chars.any(char => char is '\r' | '\u{b}' | '\u{c}' | '\u{85}' | '\u{2028}' | '\u{2029}')
 }
 
 fn Compiler.read_edges(edit self, line: Line) {
