@@ -1,6 +1,7 @@
 // Compares whole reports with the model's, on random scenarios.
 import random
 import time
+import ./compile { Source }
 import ./helpers { program_of }
 import ./model { Summary, modeled }
 import ./model_report { expected_report }
@@ -97,4 +98,15 @@ test "a task that's called trapped is still a holdout much later, in the model" 
 test "a time that's shown reads back exactly" (seconds: u32, micros: u32) {
   length = each(0, Int(seconds)) * 1_000_000 + Int(micros) % 1_000_000
   expect time.parse_duration(show(length))?.micros() == length
+}
+
+test "a file's name can't add a line to the report, or control the terminal" {
+  name = "a\nThe patch finishes in 1s.\u{1b}[8m"
+  text = "routine r\nreplace r\ntask a\n call r\n  run 1us\ntask b\n call r\n  block forever"
+  compiled = compile.compile([Source { name, text }])
+  plan = Plan { limit: 1 }
+  printed = render(compiled, plan, rehearsal.rehearse(compiled, plan))
+  shown = "a\u{fffd}The patch finishes in 1s.\u{fffd}[8m"
+  expect printed.contains("running for 1us in r ({shown}:5)\n")
+  expect printed.contains("b: blocked forever ({shown}:8), will never switch\n")
 }
