@@ -40,5 +40,6 @@ SPEC.md is a brief, so these were decided here. Each can change a verdict.
 - A scenario with no `replace` or no `task` is an error, so a forgotten file can't pass for success.
 - Lines end with LF or CR LF. A comment that goes on past any other line break, such as a lone CR, is
   an error, so it can't hide the lines after it.
+- A report shows a control character in a file's name as U+FFFD.
 - Times in a report are from boot, apart from the lengths in the verdict and of a delay. A time in a
   scenario is rounded down to the microsecond, and has to be at least 1us.

@@ -1,8 +1,9 @@
 // Words the result of a rehearsal for the change office.
+import printf
 import ./program { Activity, Micros, Program, ScriptId, endless }
 import ./rehearsal { Outcome, Plan, Transition }
 import ./slowest { Latecomer }
-import ./task { Delay, Task }
+import ./task { Delay, Spend, Task }
 
 pub fn render(program: Program, plan: Plan, outcome: Outcome) -> Text {
   // Whether to say "never" is always judged by the nudges that the rehearsal had.
@@ -79,9 +80,7 @@ fn add_latecomer(edit out: Text, program: Program, latecomer: Latecomer) {
 
   Delay { spend, routine, length } = latecomer.longest
   out.add("\n        longest delay: {doing(spend.activity)} for {show(length)}")
-  out.add(
-    " in {program.routines[routine].name} ({program.describe(program.places[spend.address])})\n"
-  )
+  out.add(" in {program.routines[routine].name} ({source_of(program, spend)})\n")
 }
 
 // Tasks that would be described in the same words are listed once, with their count.
@@ -104,12 +103,17 @@ fn task_name(program: Program, script: ScriptId, forked_at: Micros?) -> Text {
   if forked_at is some(time) { "{name} (forked at {show(time)})" } else { name }
 }
 
+// A file's name is the only text in a report that the compiler hasn't held to plain ASCII.
+fn source_of(program: Program, spend: Spend) -> Text {
+  printf.replace_control_chars(program.describe(program.places[spend.address]))
+}
+
 fn describe_holdout(program: Program, plan: Plan, holdout: Task) -> Text {
   spend = holdout.last_spend else panic("a task only runs out of time in a run, sleep or block")
   until = if holdout.clock == endless { "forever" } else { "until {show(holdout.clock)}" }
   var out = task_name(program, holdout.script, holdout.forked_at)
   out.add(": {doing(spend.activity)} {until}")
-  out.add(" ({program.describe(program.places[spend.address])})")
+  out.add(" ({source_of(program, spend)})")
   out.add(if holdout.is_trapped(plan.has_nudges()) { ", will never switch\n" } else { "\n" })
   for frame in reverse holdout.stack.frames {
     name = program.routines[frame.routine].name
