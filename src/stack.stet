@@ -45,17 +45,18 @@ pub fn Stack.is_safe(self) -> Bool {
 pub fn Stack.innermost(self) -> Frame { @frames[@frames.size - 1] }
 
 // Pushes a frame, and returns the address of the code that this task has to run for the routine.
-pub fn Stack.enter(edit self, id: RoutineId, routine: Routine, return_to: Address) -> Address {
+pub fn Stack.enter(edit self, routines: [Routine], id: RoutineId, return_to: Address) -> Address {
   claim @version == old @version
   claim @frames.size == old @frames.size + 1 and @frames[..old @frames.size] == old @frames
   claim @frames.last() is some(top)
     and top.routine == id
-    and (top.version is none) == (routine.replacement is none)
-  claim match routine.replacement {
+    and (top.version is none) == (routines[id].replacement is none)
+  claim match routines[id].replacement {
     some(replacement) if @version == :new => result == replacement.entry
-    else => result == routine.entry
+    else => result == routines[id].entry
   }
 
+  routine = routines[id]
   frame = Frame { routine: id, version: none, return_to, mask_below: @mask }
   replacement = routine.replacement else {
     @frames.push(frame)

@@ -7,7 +7,7 @@ const routines: List<Routine> = [
   Routine { name: "c", entry: 30 },
 ]
 
-fn Stack.call(edit self, id: RoutineId) -> Address { @enter(id, routines[id], 0) }
+fn Stack.call(edit self, id: RoutineId) -> Address { @enter(routines, id, 0) }
 
 test "a task runs the old code until it has switched" {
   var stack = Stack.new()

@@ -183,12 +183,11 @@ pub fn Task.run(
     @next += 1
     match program.code[at] {
       :enter(id) => {
-        routine = program.routines[id]
-        own_code = @stack.enter(id, routine, @next)
+        own_code = @stack.enter(program.routines, id, @next)
 
         // Code that takes no time can't fork or make the task safe, so nothing shows that it ran.
         // It may have more calls than could ever be followed.
-        if routine.takes_time_on(@stack.version) { @next = own_code }
+        if program.routines[id].takes_time_on(@stack.version) { @next = own_code }
       }
       :resume => @next = @stack.innermost().return_to
       :leave => {
