@@ -77,10 +77,13 @@ the compiled scenario and the results that the report is made from. They don't c
 files, following the scripts or wording the report.
 
 - No task has old and new versions of patched routines on its stack together. Entering a replaced
-  routine picks the code for the task's own version.
+  routine picks the code for the task's own version. Running that code, or stepping over it if it
+  takes no time, is only tested.
 - A task's mask says that it's safe exactly when no replaced routine is on its stack, and it never
   switches otherwise.
-- A child starts on its parent's version.
+- The kernel boots with one task for each `task`, and makes one child for each fork that's taken. A
+  child starts with its parent's version and stack. That the task which forked is the one that's
+  given as the parent is only tested.
 - The count for each version is the number of tasks on it, and a task is only dropped once it has
   exited. Code is released only when its count is zero, and no task is on that version afterward.
 - The completion time is the last instant at which any task took a step on the code that's released,
@@ -117,8 +120,15 @@ doesn't.
 The model's scenarios have four routines, and last well under a millisecond. Long times, large
 scenarios, several files and the refusal of bad input are tested by examples.
 
+Random scenarios also test that a longer limit adds no work to a patch that finishes early, that
+code which takes no time isn't followed, and that no line is lost to a comment or a line ending.
+
 ## Speed
 The safety check compares one 64-bit mask with zero, a loop's identical passes are skipped in one
 jump, and so is a routine's code if it takes no time. Rehearsing 100,000 busy tasks in a graph of
 50,000 routines takes about a quarter of a second, and following six million forks takes under a
 second.
+
+Each fork and each nudge is followed singly, and so is each call that takes time, outside a loop's
+skipped passes. A scenario with billions of those takes minutes or more. Each living task needs
+100 bytes or more, and the command exits with 102 if memory runs out.

@@ -50,6 +50,7 @@ pub type Kernel {
 pub fn Kernel.boot(program: Program) -> Kernel {
   claim result.released is none and result.horizon == 0
   claim every each in result.tasks { each.stack.version == :old }
+  claim result.tasks.map(each => each.script) == program.boot_scripts
 
   tasks = program.boot_scripts.map(script => Task.new(program, script))
   Kernel { old_users: tasks.size, tasks }
@@ -118,6 +119,7 @@ pub fn Kernel.fork(edit self, parent: Size, program: Program, script: ScriptId) 
   proved require parent < @tasks.size and @tasks[parent].last_step() == @tasks[parent].clock
   claim result == old @tasks.size and @tasks.size == result + 1
   claim @tasks[result].stack.version == (old @tasks)[parent].stack.version
+  claim @tasks[result].stack.frames == (old @tasks)[parent].stack.frames
 
   child = @tasks[parent].child(program, script)
   if child.stack.version == :old { @old_users += 1 } else { @new_users += 1 }

@@ -76,6 +76,11 @@ spec fn is_held(task: Task, target: Version, time: Micros) -> Bool {
   task.holds_up(target) and task.clock > time
 }
 
+// A child that was never made couldn't hold anything up, so every other claim would still be true.
+spec fn has_child_for_each_fork() -> Bool {
+  Kernel.fork.calls.size == Task.run.calls.count(call => call.result is :forked(_))
+}
+
 pub data Outcome { patch: Transition, reversal: Transition? = none }
 
 pub fn rehearse(program: Program, plan: Plan) -> Outcome {
@@ -145,6 +150,7 @@ fn advance_family(edit kernel: Kernel, program: Program, eldest: Size, until: Mi
   claim if had_run { has_run_from(kernel, eldest, until) }
   claim if has_switched { kernel.pending() == (old kernel).pending() }
   claim if has_switched { stays_settled(old kernel, kernel, eldest) }
+  claim has_child_for_each_fork()
 
   var index = eldest, ancestors = List<Size>()
   loop {
@@ -162,6 +168,7 @@ fn advance_family(edit kernel: Kernel, program: Program, eldest: Size, until: Mi
     }
 
     invariant if has_switched { stays_settled(old kernel, kernel, eldest) }
+    invariant has_child_for_each_fork()
     invariant every ancestor in ancestors { eldest <= ancestor < index }
     invariant every a in 0..ancestors.size {
       every b in 0..a { ancestors[b] < ancestors[a] }
@@ -241,6 +248,7 @@ fn follow(
   claim is_settled_from(kernel, eldest, phase.deadline)
   claim keeps(old kernel, kernel, eldest, phase.deadline)
   claim record.target == old record.target and record.start == old record.start
+  claim has_child_for_each_fork()
 
   nudger = Nudger.new(phase.start, phase.nudge_every)
   var family: List<Follower> = [
@@ -255,6 +263,7 @@ fn follow(
 
     invariant every each in family { eldest <= each.index and can_go_on(kernel, each) }
     invariant record.tally.leaves(kernel.pending())
+    invariant has_child_for_each_fork()
     invariant every at in eldest..kernel.tasks.size {
       is_settled(kernel.tasks[at], kernel.target, phase.deadline)
         or any each in family { each.index == at }

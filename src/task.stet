@@ -74,7 +74,7 @@ type Loop { start: Address, depth: Size, passes_left: Passes?, pass_began: Micro
 pub type Pause = out_of_time | safe | forked(ScriptId) | exited
 
 pub fn Task.new(program: Program, script: ScriptId) -> Task {
-  claim result.stack.version == :old
+  claim result.stack.version == :old and result.script == script and result.clock == 0
 
   Task { script, stack: Stack.new(), next: program.scripts[script].entry }
 }
@@ -83,6 +83,7 @@ pub fn Task.new(program: Program, script: ScriptId) -> Task {
 pub fn Task.child(self, program: Program, script: ScriptId) -> Task {
   proved require @last_step() == @clock
   claim result.stack.version == @stack.version and result.stack.frames == @stack.frames
+  claim result.script == script and result.clock == @clock and result.forked_at == @clock
 
   Task {
     script,
