@@ -37,12 +37,9 @@ pub fn Slowest.offer(edit self, latecomer: Latecomer) {
   claim is_permutation(@kept.items() + @dropped, (old @kept).items() + old @dropped + [latecomer])
 
   proof is_an_order(@kept.items())
-  proof heap_root_is_minimum(@kept.items(), is_listed_after)
   if @kept.size < @room {
-    proof is_an_order(@kept.items() + [latecomer])
     @kept.push(latecomer, is_listed_after)
   } else if @kept.peek() is some(last) and is_listed_after(last, latecomer) {
-    proof is_an_order(@kept.items().with_item_at(0, latecomer))
     @dropped = proof_only(@dropped + [last])
     @kept.replace_first(latecomer, is_listed_after)
   } else {
