@@ -10,6 +10,14 @@ SPEC.md is a brief, so these were decided here. Each can change a verdict.
 - **What does a nudge do?** It ends an interruptible sleep early, and the script carries on from the
   next step. No system call is restarted.
 - **Do tasks affect each other?** Only by forking. There are no locks, and no queue for a processor.
+- **Is one starting instant enough?** The verdict is for `--patch-at` alone. A task that would get
+  stuck in a replaced routine, but isn't in it just then, switches at once. The alternative is to
+  try many instants and report the worst.
+- **Should a patch that was hardly rehearsed pass?** It exits with 0 even if it's listed as "Not
+  rehearsed", or one of the files is empty. There's no warning at all if the only call to a replaced
+  routine comes after an endless step. Each could be an error instead.
+- **Should "never" look ahead?** A holdout that's bound to reach `block forever`, but only after the
+  limit, gets "hasn't finished". So "never" can be trusted, but its absence promises nothing.
 
 ## Rules that must always hold
 1. No task ever has old and new versions of patched routines on its stack together.

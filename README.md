@@ -131,4 +131,4 @@ second.
 
 Each fork and each nudge is followed singly, and so is each call that takes time, outside a loop's
 skipped passes. A scenario with billions of those takes minutes or more. Each living task needs
-100 bytes or more, and the command exits with 102 if memory runs out.
+100 bytes or more, and nothing limits how many a scenario forks.
