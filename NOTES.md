@@ -1,23 +1,7 @@
 # Notes
 
 ## Open questions
-SPEC.md is a brief, so these were decided here. Each can change a verdict.
-
-- **Which routines are "affected"?** Just the replaced ones. Their callers and callees aren't. If a
-  routine is inlined, the patch has to replace the routines that it's inlined into.
-- **When is a task checked?** At the start, and at the instant its last replaced routine returns. A
-  kernel that polls its tasks will finish later, by up to its polling period or more.
-- **What does a nudge do?** It ends an interruptible sleep early, and the script carries on from the
-  next step. No system call is restarted.
-- **Do tasks affect each other?** Only by forking. There are no locks, and no queue for a processor.
-- **Is one starting instant enough?** The verdict is for `--patch-at` alone. A task that would get
-  stuck in a replaced routine, but isn't in it just then, switches at once. The alternative is to
-  try many instants and report the worst.
-- **Should a patch that was hardly rehearsed pass?** It exits with 0 even if it's listed as "Not
-  rehearsed", or one of the files is empty. There's no warning at all if the only call to a replaced
-  routine comes after an endless step. Each could be an error instead.
-- **Should "never" look ahead?** A holdout that's bound to reach `block forever`, but only after the
-  limit, gets "hasn't finished". So "never" can be trusted, but its absence promises nothing.
+None.
 
 ## Rules that must always hold
 1. No task ever has old and new versions of patched routines on its stack together.
@@ -28,8 +12,30 @@ SPEC.md is a brief, so these were decided here. Each can change a verdict.
 5. The completion time is when the last task left. If there's none, every holdout is named.
 6. A nudge wakes only an interruptible sleeper that is holding things up.
 7. If the report says "never", waiting longer wouldn't help.
+8. Each start of a window gets the verdicts, times and holdouts that it gets alone with
+   `--patch-at`. Trying one start never affects another.
+9. No start is skipped, and none is worse than the one called worst. So a window exits with 0 only
+   if the patch finishes from every start.
 
 ## Other rules
+### Decided by the owner
+- **Only the replaced routines are "affected".** Their callers and callees aren't. If a routine is
+  inlined, the patch has to replace the routines that it's inlined into.
+- **A task is checked at the start, and at the instant its last replaced routine returns.** A kernel
+  that polls its tasks will finish later, by up to its polling period or more.
+- **A nudge ends an interruptible sleep early,** and the script carries on from the next step. No
+  system call is restarted.
+- **Tasks only affect each other by forking.** There are no locks, and no queue for a processor.
+- **A patch that was hardly rehearsed passes.** It exits with 0 even if it's listed as "Not
+  rehearsed", or one of the files is empty. There's no warning at all if the only call to a replaced
+  routine comes after an endless step.
+- **"Never" doesn't look ahead.** A holdout that's bound to reach `block forever`, but only after
+  the limit, gets "hasn't finished". So "never" can be trusted, but its absence promises nothing.
+- **A verdict is for one starting instant.** `--window` tries many, and reports the worst.
+- **Children that one line forks at one instant are in no set order.**
+- **There's no cap on the steps that a rehearsal follows.**
+
+### A rehearsal
 - At one instant, the tasks' steps come first, then a nudge and the steps that it sets off, and then
   the start of a patch or a reversal, or the limit. So a patch at 0s finds each task in its first
   wait, and one that finishes just at the limit or at `--reverse-after` has finished.
@@ -41,8 +47,8 @@ SPEC.md is a brief, so these were decided here. Each can change a verdict.
   a replaced routine. One that would reach such a step after the limit is just a holdout. While
   nudges are on, `sleep forever` isn't endless, even if the next nudge comes after the limit.
 - The last tasks to leave are listed latest first. Ties among them, and all the holdouts, go by the
-  order of their `task` or `fork` lines and then by fork time. Children that one line forks at one
-  instant are in no set order. A child that leaves at the instant it's forked isn't listed.
+  order of their `task` or `fork` lines and then by fork time. A child that leaves at the instant
+  it's forked isn't listed.
 - "Not rehearsed" lists the replaced routines that no script or old code leads to. It doesn't ask
   whether a call is reached in time, and doesn't change the exit code.
 - A scenario with no `replace` or no `task` is an error, so a forgotten file can't pass for success.
@@ -51,3 +57,21 @@ SPEC.md is a brief, so these were decided here. Each can change a verdict.
 - A report shows a control character in a file's name as U+FFFD.
 - Times in a report are from boot, apart from the lengths in the verdict and of a delay. A time in a
   scenario is rounded down to the microsecond, and has to be at least 1us.
+
+### A window
+- The starts are `--patch-at` and each step after it, up to and including `--patch-at` plus the
+  window. So `--window 0s` has one. All three times are first rounded down to the microsecond.
+- `--step` without `--window`, a step under 1us, and more than 1,000,000 starts are errors.
+- From best to worst, a start `finishes`, is `reversed`, is `held up` or is `stuck`. It's stuck if
+  its last verdict, which is the reversal's if there's one, says "never".
+- The worst start has the worst outcome. Among those it has the longest patch (`finishes`), the
+  longest reversal (`reversed`), or the most holdouts in its last verdict. The earliest wins a tie.
+  Its exit code is the window's, and its usual report ends the window's.
+- A stretch is a run of neighboring starts with one outcome, as long as it can be. The longest that
+  finishes is the one with the most starts, and the earliest on a tie.
+- "Holding up the patch" counts the starts at which a task was a holdout of the patch, reversed or
+  not. A task goes by its name and its outermost replaced routine, and each such pair counts once
+  for a start, even if it stands for children of several `fork` lines. The most starts come first,
+  then it goes by name and by routine, in byte order. "Holding up the reversal" is the same.
+- A late window costs about what it costs near boot, plus a late rehearsal or two. Memory doesn't
+  grow with the starts, beyond the lines printed.
