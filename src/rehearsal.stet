@@ -83,34 +83,58 @@ spec fn has_child_for_each_fork() -> Bool {
 
 pub data Outcome { patch: Transition, reversal: Transition? = none }
 
-pub fn rehearse(program: Program, plan: Plan) -> Outcome {
-  claim result.patch.is_released == result.patch.holdouts.is_empty()
-  claim if result.reversal is some(reversal) {
-    reversal.is_released == reversal.holdouts.is_empty()
-  }
-
+// What's true of every rehearsal of a plan.
+spec fn Outcome.carries_out(self, plan: Plan) -> Bool {
   // Each starts on time, and is only given up when its time has run out.
-  spec given_up_at = plan.patch_at + (plan.reverse_after else plan.limit)
-  claim result.patch.covers(:new, plan.patch_at, given_up_at)
-  claim if result.reversal is some(reversal) {
-    reversal.covers(:old, given_up_at, given_up_at + plan.limit)
-  }
+  given_up_at = plan.patch_at + (plan.reverse_after else plan.limit)
+  @patch.covers(:new, plan.patch_at, given_up_at)
+    and @patch.is_accurate()
+    and (if @reversal is some(reversal) {
+      reversal.covers(:old, given_up_at, given_up_at + plan.limit) and reversal.is_accurate()
+    })
+    // A reversal is tried exactly when it was asked for and the old code is still there.
+    and (@reversal is not none) == (plan.reverse_after is not none and not @patch.is_released)
+}
 
-  claim result.patch.names_its_holdouts()
-  claim if result.reversal is some(reversal) { reversal.names_its_holdouts() }
+spec fn Transition.is_accurate(self) -> Bool {
+  @is_released == @holdouts.is_empty()
+    and @names_its_holdouts()
+    // The completion time, which the change office signs off, is neither too early nor too late.
+    and if @is_released { @ends_with_last_step() }
+}
 
-  // The completion time, which the change office signs off, is neither too early nor too late.
-  claim if result.patch.is_released { result.patch.ends_with_last_step() }
-  claim if result.reversal is some(reversal) and reversal.is_released {
-    reversal.ends_with_last_step()
-  }
+pub fn rehearse(program: Program, plan: Plan) -> Outcome {
+  claim result.carries_out(plan)
 
-  // A reversal is tried exactly when it was asked for and the old code is still there.
-  claim (result.reversal is not none)
-    == (plan.reverse_after is not none and not result.patch.is_released)
+  Unpatched.boot(program, plan.patch_at).rehearse(program, plan)
+}
+
+// A kernel that has run up to `now` with no patch. Rehearsing one uses up a copy, so this can go on
+// to a later start.
+pub type Unpatched { kernel: Kernel, pub readonly now: Span }
+  claim @kernel.released is none and @kernel.horizon <= @now and has_run_from(@kernel, 0, @now)
+
+pub fn Unpatched.boot(program: Program, until: Span) -> Unpatched {
+  claim result.now == until
 
   var kernel = Kernel.boot(program)
-  advance(edit kernel, program, plan.patch_at)
+  advance(edit kernel, program, until)
+  Unpatched { kernel, now: until }
+}
+
+pub fn Unpatched.run_to(edit self, program: Program, until: Span) {
+  proved require @now <= until
+  claim @now == until
+
+  advance(edit @kernel, program, until)
+  @now = until
+}
+
+pub fn Unpatched.rehearse(take self, program: Program, plan: Plan) -> Outcome {
+  proved require plan.patch_at == @now
+  claim result.carries_out(plan)
+
+  var kernel = take @kernel
   forward = Phase {
     target: :new,
     start: plan.patch_at,

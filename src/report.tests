@@ -5,6 +5,7 @@ import ./compile { Source }
 import ./helpers { program_of }
 import ./model { Summary, modeled }
 import ./model_report { expected_report }
+import ./rehearsal { Unpatched }
 import ./worlds { World, random_plan, random_world }
 
 // Checks the report with every latecomer, and with just a few. Returns the model's results.
@@ -58,6 +59,23 @@ fn kinds_of(plan: Plan, summary: Summary) -> List<Text> {
   }
 
   kinds
+}
+
+test "a kernel that's run on from one start to the next gives each the model's whole report" {
+  set_time_limit(120s)
+  for seed in 0..1000 {
+    var rng = random.new(seed)
+    world = random_world(edit rng)
+    compiled = program_of(world.text())
+    var plan = Plan { ..random_plan(edit rng), slowest: 1 << 30 }
+    var unpatched = Unpatched.boot(compiled, plan.patch_at)
+    for _ in 0..4 {
+      plan.patch_at += rng.below(12)
+      unpatched.run_to(compiled, plan.patch_at)
+      printed = render(compiled, plan, unpatched.rehearse(compiled, plan))
+      expect printed == expected_report(world, plan, modeled(world, plan), printed)
+    }
+  }
 }
 
 // Checks that the trapped tasks of the last transition are still holdouts with a longer limit.
