@@ -3,6 +3,7 @@ import cli
 import io
 import system
 import ./compile { Source }
+import ./ending { Ending }
 import ./nudge { Period }
 import ./program { Mistake }
 import ./rehearsal { Plan }
@@ -55,8 +56,7 @@ fn run(options: Options) -> u8 {
 
   outcome = rehearsal.rehearse(compiled, plan)
   io.with_stdout(add => add(report.render(compiled, plan, outcome)))
-  if outcome.patch.is_released { return 0 }
-  if outcome.reversal is some(reversal) and reversal.is_released { 3 } else { 1 }
+  Ending.of(plan, outcome).exit_code
 }
 
 fn main() -> u8 {

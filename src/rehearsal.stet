@@ -47,6 +47,11 @@ pub data Transition {
   all_tasks: ProofOnly<List<Task>> = proof_only([]),  // Alive or not, since the kernel booted.
 }
 
+// How many of the holdouts will never switch.
+pub fn Transition.count_trapped(self, plan: Plan) -> Size {
+  @holdouts.count(holdout => holdout.is_trapped(plan.has_nudges()))
+}
+
 spec fn Transition.covers(self, target: Version, start: Int, deadline: Int) -> Bool {
   @target == target
     and @start == start
@@ -82,6 +87,8 @@ spec fn has_child_for_each_fork() -> Bool {
 }
 
 pub data Outcome { patch: Transition, reversal: Transition? = none }
+
+pub fn Outcome.last(self) -> read Transition { @reversal else @patch }
 
 // What's true of every rehearsal of a plan.
 spec fn Outcome.carries_out(self, plan: Plan) -> Bool {

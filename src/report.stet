@@ -30,7 +30,7 @@ fn verdict(subject: Str, plan: Plan, transition: Transition) -> Text {
   took = show(transition.end - transition.start)
   if transition.is_released { return "The {subject} finishes in {took}." }
   holdouts = transition.holdouts.size.with_noun("task")
-  trapped = transition.holdouts.count(holdout => holdout.is_trapped(plan.has_nudges()))
+  trapped = transition.count_trapped(plan)
   if trapped == 0 {
     return "The {subject} hasn't finished after {took}: it's held up by {holdouts}."
   }

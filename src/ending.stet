@@ -1,0 +1,17 @@
+// How a rehearsal ends, in the terms that a window's report and the exit code use.
+import ./rehearsal { Outcome, Plan }
+
+// From best to worst.
+pub table Ending | label: Str | exit_code: u8 {
+  finishes       | "finishes" | 0
+  reversed       | "reversed" | 3
+  held_up        | "held up"  | 1
+  stuck          | "stuck"    | 1
+}
+
+pub fn Ending.of(plan: Plan, outcome: Outcome) -> Ending {
+  if outcome.patch.is_released { return :finishes }
+  last = outcome.last()
+  if last.is_released { return :reversed }
+  if last.count_trapped(plan) > 0 { :stuck } else { :held_up }
+}
