@@ -3,6 +3,7 @@
 // One unpatched kernel is run on from start to start, so the time before the window is only
 // simulated once. No start's outcome is kept, as there may be a million of them.
 import ./ending { Ending }
+import ./holders { Holders }
 import ./nudge { Period }
 import ./program { Micros, Program, Span }
 import ./rehearsal { Outcome, Plan, Unpatched }
@@ -29,7 +30,12 @@ fn Trial.is_worse_than(self, other: Trial) -> Bool {
 // A run of neighboring starts with one ending.
 pub data Stretch { ending: Ending, first: Micros, last: Micros, starts: Int, longest_patch: Micros }
 
-pub data Survey { stretches: List<Stretch> = [], worst: Trial }
+pub data Survey {
+  worst: Trial,
+  stretches: List<Stretch> = [],
+  holding_patch: Holders = Holders.new(),
+  holding_reversal: Holders = Holders.new(),
+}
 
 pub fn survey(program: Program, plan: Plan, window: Window) -> Survey {
   // No start can go better than this, so it only stays the worst if the first one went just so.
@@ -42,6 +48,10 @@ pub fn survey(program: Program, plan: Plan, window: Window) -> Survey {
     trial = Trial.of(attempt, outcome)
     if trial.is_worse_than(found.worst) { found.worst = trial }
     add_to_stretch(edit found.stretches, trial, outcome.patch.end - outcome.patch.start)
+    found.holding_patch.add_start(program, outcome.patch.holdouts)
+    if outcome.reversal is some(reversal) {
+      found.holding_reversal.add_start(program, reversal.holdouts)
+    }
   }
 
   found

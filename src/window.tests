@@ -57,6 +57,14 @@ test "the worst start has the most holdouts, unless another is stuck" {
   expect surveying(tasks, 25).worst == Trial { start: 20, ending: :stuck, severity: 1 }
 }
 
+test "a patch's holdouts are counted even if it's reversed, and apart from the reversal's" {
+  tasks = reading("a", 1, 6) + reading("b", 4, 30)
+  found = surveying(tasks, 4, Plan { limit: 10, reverse_after: 2 })
+  expect outline(found) == ["0-0 finishes", "1-1 reversed", "2-3 held up", "4-4 reversed"]
+  expect found.holding_patch.list().map(each => (each.name, each.starts)) == [("a", 3), ("b", 1)]
+  expect found.holding_reversal.list().map(each => (each.name, each.starts)) == [("b", 2)]
+}
+
 test "the longest times that can be given don't overflow in a window" {
   most = 1 << 60
   plan = Plan { patch_at: most, limit: most, nudge_every: most, reverse_after: most }
