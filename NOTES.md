@@ -60,7 +60,7 @@ None.
 
 ### A window
 - The starts are `--patch-at` and each step after it, up to and including `--patch-at` plus the
-  window. So `--window 0s` has one. All three times are first rounded down to the microsecond.
+  window. So `--window 0s` has one.
 - `--step` without `--window`, a step under 1us, and more than 1,000,000 starts are errors.
 - From best to worst, a start `finishes`, is `reversed`, is `held up` or is `stuck`. It's stuck if
   its last verdict, which is the reversal's if there's one, says "never".

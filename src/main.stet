@@ -5,28 +5,40 @@ import system
 import ./compile { Source }
 import ./ending { Ending }
 import ./nudge { Period }
-import ./program { Mistake }
+import ./program { Mistake, Program }
 import ./rehearsal { Plan }
 import ./report
+import ./window { Window }
 
 type Files = List<cli.File> where it.size > 0
 
 // Rehearses a live patch on a simulated kernel, and says whether it finishes.
 // The files hold the call graph, the replacement routines and the tasks.
 // Exits with 0 if the patch finishes, 1 if it or its reversal is held up, 2 for an error,
-// and 3 if it's reversed.
+// and 3 if it's reversed. A window has the exit code of its worst start.
 data Options {
   files: Files,
   patch_at: Duration = 0s,      // how long the kernel runs before the patch
+  window: Duration?,            // try each start from --patch-at to this much later
+  step: Duration?,              // the time between a window's starts (1s by default)
   limit: Duration = 10m,        // how long to wait for the tasks to switch
   nudge_every: Duration = 15s,  // how often to wake the sleepers that hold it up, or 0s not to
   reverse_after: Duration?,     // reverse the patch if it hasn't finished in this time
   slowest: Size = 10,           // how many of the last tasks to switch to list
-} where (reverse_after else 0s) <= limit, "--reverse-after is longer than --limit"
+}
+  where (reverse_after else 0s) <= limit, "--reverse-after is longer than --limit",
+    step is none or window is not none, "--step needs --window",
+    (step else default_step) >= 1us, "--step has to be at least 1us",
+    (window else 0s) / (step else default_step) < 1_000_000,
+    "--window and --step give more than 1,000,000 starts"
+
+const default_step = 1s
 
 Options is cli.Cli {
   files as "FILE",
   patch_at as "--patch-at TIME",
+  window as "--window TIME",
+  step as "--step TIME",
   limit as "--limit TIME",
   nudge_every as "--nudge-every TIME",
   reverse_after as "--reverse-after TIME",
@@ -54,9 +66,29 @@ fn run(options: Options) -> u8 {
     slowest: options.slowest,
   }
 
+  length = options.window else return report_start(compiled, plan)
+  step = options.step else default_step
+  report_window(compiled, plan, Window { length: length.micros(), step: step.micros() })
+}
+
+fn report_start(compiled: Program, plan: Plan) -> u8 {
   outcome = rehearsal.rehearse(compiled, plan)
   io.with_stdout(add => add(report.render(compiled, plan, outcome)))
   Ending.of(plan, outcome).exit_code
+}
+
+fn report_window(compiled: Program, plan: Plan, starts: Window) -> u8 {
+  survey = window.survey(compiled, plan, starts)
+
+  // Rehearsing it again from boot gives its usual report, down to the tasks in no set order.
+  worst = Plan { ..plan, patch_at: survey.worst.start }
+  details = report.render(compiled, worst, rehearsal.rehearse(compiled, worst))
+  io.with_stdout(add => {
+    add(report.render_survey(survey))
+    add(details)
+  })
+
+  survey.worst.ending.exit_code
 }
 
 fn main() -> u8 {

@@ -116,8 +116,8 @@ pub fn rehearse(program: Program, plan: Plan) -> Outcome {
   Unpatched.boot(program, plan.patch_at).rehearse(program, plan)
 }
 
-// A kernel that has run up to `now` with no patch. Rehearsing one uses up a copy, so this can go on
-// to a later start.
+// A kernel that has run up to `now` with no patch. A rehearsal uses it up, so to go on to a later
+// start, rehearse a copy.
 pub type Unpatched { kernel: Kernel, pub readonly now: Span }
   claim @kernel.released is none and @kernel.horizon <= @now and has_run_from(@kernel, 0, @now)
 

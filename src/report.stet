@@ -1,9 +1,11 @@
 // Words the result of a rehearsal for the change office.
 import printf
+import ./holders { Holders }
 import ./program { Activity, Micros, Program, ScriptId, endless }
 import ./rehearsal { Outcome, Plan, Transition }
 import ./slowest { Latecomer }
 import ./task { Delay, Spend, Task }
+import ./window { Stretch, Survey }
 
 pub fn render(program: Program, plan: Plan, outcome: Outcome) -> Text {
   // Whether to say "never" is always judged by the nudges that the rehearsal had.
@@ -24,6 +26,40 @@ pub fn render(program: Program, plan: Plan, outcome: Outcome) -> Text {
   add_transition(edit out, program, plan, outcome.patch)
   if outcome.reversal is some(reversal) { add_transition(edit out, program, plan, reversal) }
   out
+}
+
+// What comes before the worst start's own report.
+pub fn render_survey(survey: Survey) -> Text {
+  starts = survey.stretches.sum(stretch => stretch.starts).with_noun("start")
+  var out = "The patch finishes from {survey.count_finishing().with_commas()} of {starts}.\n"
+  if survey.longest_finishing() is some(stretch) {
+    out.add("The longest stretch that finishes is {show_stretch(stretch)}.\n")
+  }
+
+  out.add("The worst start is {show(survey.worst.start)}.\n\nStarts\n")
+  for stretch in survey.stretches {
+    out.add("    {show_stretch(stretch)}: {stretch.ending.label}")
+    if stretch.ending == :finishes { out.add(" in {show(stretch.longest_patch)} at most") }
+    out.add("\n")
+  }
+
+  add_holders(edit out, "patch", survey.holding_patch)
+  add_holders(edit out, "reversal", survey.holding_reversal)
+  out.add("\nWith --patch-at {show(survey.worst.start)}\n")
+  out
+}
+
+fn show_stretch(stretch: Stretch) -> Text {
+  first = show(stretch.first)
+  if stretch.starts == 1 { first } else { "{first} to {show(stretch.last)}" }
+}
+
+fn add_holders(edit out: Text, subject: Str, holders: Holders) {
+  listed = holders.list()
+  if not listed.is_empty() { out.add("\nHolding up the {subject}\n") }
+  for holder in listed {
+    out.add("    {holder.name} in {holder.routine}: {holder.starts.with_noun("start")}\n")
+  }
 }
 
 fn verdict(subject: Str, plan: Plan, transition: Transition) -> Text {

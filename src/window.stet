@@ -44,7 +44,7 @@ pub fn survey(program: Program, plan: Plan, window: Window) -> Survey {
   for index in 0..window.count_starts() {
     attempt = Plan { ..plan, patch_at: plan.patch_at + index * window.step }
     unpatched.run_to(program, attempt.patch_at)
-    outcome = unpatched.rehearse(program, attempt)
+    outcome = (copy unpatched).rehearse(program, attempt)
     trial = Trial.of(attempt, outcome)
     if trial.is_worse_than(found.worst) { found.worst = trial }
     add_to_stretch(edit found.stretches, trial, outcome.patch.end - outcome.patch.start)
