@@ -3,6 +3,7 @@ import random
 import server/scenarios { CommandResult, run_command, start_command, write_file }
 import ./model
 import ./model_report { expected_report }
+import ./model_window { expected_window_report, modeled_starts, worst_of }
 import ./worlds { random_plan, random_world }
 
 const kernel = """
@@ -608,6 +609,36 @@ test "the command's output and exit code agree with the model" with scenarios {
     }
 
     expect endings.size == 4
+  })
+}
+
+test "a window agrees with the model, and ends as its worst start does alone" with scenarios {
+  set_time_limit(120s)
+  with_tool(() => {
+    var outcomes = Set<Text>()
+    for seed in 0..100 {
+      var rng = random.new(seed)
+      world = random_world(edit rng)
+      if world.new_code.is_empty() { continue }
+      plan = random_plan(edit rng)
+      (length, step) = (rng.below(25), rng.between(1, 6))
+      write_file("s", world.text())
+      result = run_command("s {options_for(plan)} --window {length}us --step {step}us")
+
+      starts = modeled_starts(world, plan, length, step)
+      worst = worst_of(starts)
+      outcomes.add(worst.outcome)
+      alone = run_command("s {options_for(worst.plan)}")
+      expect result == CommandResult {
+        exit_code: alone.exit_code,
+        stdout: expected_window_report(world, starts, result.stdout),
+      }
+
+      expect result.stdout.ends_with(alone.stdout)
+      expect (result.exit_code == 0) == starts.all(start => start.summaries[0].is_released)
+    }
+
+    expect outcomes.size == 4
   })
 }
 

@@ -36,7 +36,7 @@ pub fn expected_report(world: World, plan: Plan, summaries: [Summary], printed: 
   out
 }
 
-fn verdict(plan: Plan, summary: Summary) -> Text {
+pub fn verdict(plan: Plan, summary: Summary) -> Text {
   took = show(summary.end - summary.start)
   held = "it's held up by {summary.holdouts.size.with_noun("task")}"
   trapped = summary.holdouts.count(each => each.is_trapped(plan.nudge_every is not none))
@@ -127,6 +127,6 @@ table state(doing: Str) -> Str {
 }
 
 // The model's times are all under a millisecond.
-fn show(time: Int) -> Text {
+pub fn show(time: Int) -> Text {
   if time == 0 { "0s" } else { "{time}us" }
 }

@@ -5,7 +5,9 @@ import ./compile { Source }
 import ./helpers { program_of }
 import ./model { Summary, modeled }
 import ./model_report { expected_report }
+import ./model_window { expected_window_report, modeled_starts, worst_of }
 import ./rehearsal { Unpatched }
+import ./window { Window }
 import ./worlds { World, random_plan, random_world }
 
 // Checks the report with every latecomer, and with just a few. Returns the model's results.
@@ -76,6 +78,29 @@ test "a kernel that's run on from one start to the next gives each the model's w
       expect printed == expected_report(world, plan, modeled(world, plan), printed)
     }
   }
+}
+
+test "a window's report agrees with the model, which tries each start alone" {
+  set_time_limit(120s)
+  var seen = Map<Text, Int>()
+  for seed in 0..2000 {
+    var rng = random.new(seed)
+    world = random_world(edit rng)
+    plan = random_plan(edit rng)
+    span = Window { length: rng.below(25), step: rng.between(1, 6) }
+    compiled = program_of(world.text())
+    survey = window.survey(compiled, plan, span)
+    worst = Plan { ..plan, patch_at: survey.worst.start }
+    printed = render_survey(survey) + render(compiled, worst, rehearsal.rehearse(compiled, worst))
+    starts = modeled_starts(world, plan, span.length, span.step)
+    expect printed == expected_window_report(world, starts, printed)
+
+    if worst.patch_at > plan.patch_at { seen.increment(worst_of(starts).outcome) }
+    if survey.stretches.size > 2 { seen.increment("changeable") }
+    if survey.holding_reversal.list().size > 1 { seen.increment("several hold up the reversal") }
+  }
+
+  expect seen.size == 6 and seen.all((_, count) => count >= 20)
 }
 
 // Checks that the trapped tasks of the last transition are still holdouts with a longer limit.
