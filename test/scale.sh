@@ -62,3 +62,38 @@ task init
 END
 "$PROGRAM" daemon --limit 8760h > out
 expect_line 'The patch finishes in 1s.'
+
+# The most starts that a window can have, an hour after booting. Running the server's 3,600,000
+# forks again for each start would take days.
+cat > requests <<END
+routine read
+replace read
+task server
+  repeat forever
+    sleep 1ms
+    fork request
+      call read
+        run 3ms
+END
+"$PROGRAM" requests --patch-at 1h --window 999.9995s --step 1ms > out
+expect_line 'The patch finishes from 1,000,000 of 1,000,000 starts.'
+expect_line '    3600s to 4599.999s: finishes in 3ms at most'
+
+# The longest report, in which each start is a stretch of its own.
+cat > flicker <<END
+routine read
+replace read
+task poller
+  repeat forever
+    run 1us
+    call read
+      run 1us
+END
+"$PROGRAM" flicker --window 999999us --step 1us --limit 0s > out || [ $? = 1 ]
+expect_line 'The patch finishes from 500,000 of 1,000,000 starts.'
+expect_line '    poller in read: 500,000 starts'
+[ "$(grep -c '^    [0-9.]*[mu]*s: ' out)" = 1000000 ]
+
+# A window on the 100,000 busy tasks.
+"$PROGRAM" wide --patch-at 24h250ms --window 2s --step 250ms > out
+expect_line '    86400.25s to 86402.25s: finishes in 1s at most'
