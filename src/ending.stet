@@ -10,6 +10,14 @@ pub table Ending | label: Str | exit_code: u8 {
 }
 
 pub fn Ending.of(plan: Plan, outcome: Outcome) -> Ending {
+  spec verdict = outcome.reversal else outcome.patch
+  claim (result == :finishes) == outcome.patch.is_released
+  claim (result == :reversed) == (not outcome.patch.is_released and verdict.is_released)
+  claim (result == :stuck)
+    == (not outcome.patch.is_released
+      and not verdict.is_released
+      and any holdout in verdict.holdouts { holdout.is_trapped(plan.nudge_every is not none) })
+
   if outcome.patch.is_released { return :finishes }
   last = outcome.last()
   if last.is_released { return :reversed }

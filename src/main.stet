@@ -78,6 +78,10 @@ fn report_start(compiled: Program, plan: Plan) -> u8 {
 }
 
 fn report_window(compiled: Program, plan: Plan, starts: Window) -> u8 {
+  claim if succeeds {
+    any window.survey(_, _, _) returned found { result == found.worst.ending.exit_code }
+  }
+
   survey = window.survey(compiled, plan, starts)
 
   // Rehearsing it again from boot gives its usual report, down to the tasks in no set order.

@@ -91,7 +91,7 @@ pub data Outcome { patch: Transition, reversal: Transition? = none }
 pub fn Outcome.last(self) -> read Transition { @reversal else @patch }
 
 // What's true of every rehearsal of a plan.
-spec fn Outcome.carries_out(self, plan: Plan) -> Bool {
+pub spec fn Outcome.carries_out(self, plan: Plan) -> Bool {
   // Each starts on time, and is only given up when its time has run out.
   given_up_at = plan.patch_at + (plan.reverse_after else plan.limit)
   @patch.covers(:new, plan.patch_at, given_up_at)

@@ -11,12 +11,26 @@ import ./rehearsal { Outcome, Plan, Unpatched }
 // It opens at the plan's `patch_at`.
 pub data Window { length: Span, step: Period }
 
-pub fn Window.count_starts(self) -> Int { @length / @step + 1 }
+pub fn Window.count_starts(self) -> Int {
+  claim (result - 1) * @step <= @length < result * @step
+
+  @length / @step + 1
+}
 
 // How one start went. Of two with the same ending, the one with the higher severity is worse.
 pub data Trial { start: Span, ending: Ending, severity: Int }
 
 fn Trial.of(plan: Plan, outcome: Outcome) -> Trial {
+  spec verdict = outcome.reversal else outcome.patch
+  claim result.start == plan.patch_at and result.ending == Ending.of(plan, outcome)
+  claim if outcome.carries_out(plan) {
+    result.severity == match result.ending {
+      :finishes => outcome.patch.end - plan.patch_at
+      :reversed => verdict.end - verdict.start
+      :held_up | :stuck => verdict.holdouts.size
+    }
+  }
+
   ending = Ending.of(plan, outcome)
   last = outcome.last()
   severity = if last.is_released { last.end - last.start } else { last.holdouts.size }
@@ -25,6 +39,18 @@ fn Trial.of(plan: Plan, outcome: Outcome) -> Trial {
 
 fn Trial.is_worse_than(self, other: Trial) -> Bool {
   (Int(@ending), @severity) > (Int(other.ending), other.severity)
+}
+
+// The order in which the worst start comes first. It's written apart from `is_worse_than` so that
+// it checks it.
+spec fn goes_before(a: Trial, b: Trial) -> Bool {
+  if a.ending != b.ending {
+    return a.ending == :stuck
+      or b.ending == :finishes
+      or (a.ending == :held_up and b.ending == :reversed)
+  }
+
+  if a.severity != b.severity { a.severity > b.severity } else { a.start < b.start }
 }
 
 // A run of neighboring starts with one ending.
@@ -38,10 +64,40 @@ pub data Survey {
 }
 
 pub fn survey(program: Program, plan: Plan, window: Window) -> Survey {
+  // Each start is tried in turn, with the rest of the plan, until the next would be past the
+  // window.
+  claim before Unpatched.rehearse(_, _, tried) {
+    tried == Plan { ..plan, patch_at: tried.patch_at }
+      and tried.patch_at == plan.patch_at + Unpatched.rehearse.calls.size * window.step
+      and tried.patch_at <= plan.patch_at + window.length
+  }
+
+  claim Unpatched.rehearse.calls.size * window.step > window.length
+
+  // The one that's called worst was tried, and none is worse, or as bad and earlier.
+  claim any Unpatched.rehearse(_, _, tried) returned outcome {
+    Trial.of(tried, outcome) == result.worst
+  }
+
+  claim every Unpatched.rehearse(_, _, tried) returned outcome {
+    not goes_before(Trial.of(tried, outcome), result.worst)
+  }
+
+  // The office is never told that a window is safe if the patch could fail to finish at a start.
+  claim (result.worst.ending.exit_code == 0)
+    == every Unpatched.rehearse(_, _, _) returned outcome { outcome.patch.is_released }
+
   // No start can go better than this, so it only stays the worst if the first one went just so.
   var found = Survey { worst: Trial { start: plan.patch_at, ending: :finishes, severity: 0 } }
   var unpatched = Unpatched.boot(program, plan.patch_at)
   for index in 0..window.count_starts() {
+    invariant Unpatched.rehearse.calls.size == index
+    invariant if index == 0 {
+      found.worst == Trial { start: plan.patch_at, ending: :finishes, severity: 0 }
+    } else {
+      any Unpatched.rehearse(_, _, tried) returned ended { Trial.of(tried, ended) == found.worst }
+    }
+
     attempt = Plan { ..plan, patch_at: plan.patch_at + index * window.step }
     unpatched.run_to(program, attempt.patch_at)
     outcome = (copy unpatched).rehearse(program, attempt)
