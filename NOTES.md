@@ -31,7 +31,6 @@ None.
   routine comes after an endless step.
 - **"Never" doesn't look ahead.** A holdout that's bound to reach `block forever`, but only after
   the limit, gets "hasn't finished". So "never" can be trusted, but its absence promises nothing.
-- **A verdict is for one starting instant.** `--window` tries many, and reports the worst.
 - **Children that one line forks at one instant are in no set order.**
 - **There's no cap on the steps that a rehearsal follows.**
 
@@ -59,19 +58,10 @@ None.
   scenario is rounded down to the microsecond, and has to be at least 1us.
 
 ### A window
-- The starts are `--patch-at` and each step after it, up to and including `--patch-at` plus the
-  window. So `--window 0s` has one.
-- `--step` without `--window`, a step under 1us, and more than 1,000,000 starts are errors.
-- From best to worst, a start `finishes`, is `reversed`, is `held up` or is `stuck`. It's stuck if
-  its last verdict, which is the reversal's if there's one, says "never".
-- The worst start has the worst outcome. Among those it has the longest patch (`finishes`), the
-  longest reversal (`reversed`), or the most holdouts in its last verdict. The earliest wins a tie.
-  Its exit code is the window's, and its usual report ends the window's.
 - A stretch is a run of neighboring starts with one outcome, as long as it can be. The longest that
   finishes is the one with the most starts, and the earliest on a tie.
 - "Holding up the patch" counts the starts at which a task was a holdout of the patch, reversed or
   not. A task goes by its name and its outermost replaced routine, and each such pair counts once
   for a start, even if it stands for children of several `fork` lines. The most starts come first,
   then it goes by name and by routine, in byte order. "Holding up the reversal" is the same.
-- A late window costs about what it costs near boot, plus a late rehearsal or two. Memory doesn't
-  grow with the starts, beyond the lines printed.
+- A late window costs about what it costs near boot, plus a late rehearsal or two.

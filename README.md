@@ -35,6 +35,8 @@ The first of these finishes in 22 seconds, and the second is reversed:
 | Option | Meaning | Default |
 |-|-|-|
 | `--patch-at TIME` | How long the kernel runs before the patch | 0s |
+| `--window TIME` | Try each start from `--patch-at` to this much later | one start |
+| `--step TIME` | The time between a window's starts, which is at least 1us. It needs `--window` | 1s |
 | `--limit TIME` | How long to wait for the patch, and then for its reversal | 10m |
 | `--nudge-every TIME` | How often to wake the sleepers that hold it up. 0s turns that off | 15s |
 | `--reverse-after TIME` | Reverse the patch if it hasn't finished in this time, which is at most the limit | never |
@@ -42,6 +44,46 @@ The first of these finishes in 22 seconds, and the second is reversed:
 
 It exits with 0 if the patch finishes, 1 if it or its reversal is held up, 2 for an error, and 3 if
 it was reversed.
+
+## Rehearsing a change window
+A verdict is for one starting instant, and the read fix takes 15s from 0s, but 32s from 20s. If you
+can't choose the instant, rehearse the whole window:
+
+    $ ../out/rehearse kernel.txt tasks.txt read-fix.txt --window 1m --step 5s --limit 30s
+    The patch finishes from 10 of 13 starts.
+    The longest stretch that finishes is 0s to 15s.
+    The worst start is 20s.
+
+    Starts
+        0s to 15s: finishes in 15s at most
+        20s: held up
+        25s to 35s: finishes in 27.000004s at most
+        40s: held up
+        45s to 55s: finishes in 27.000004s at most
+        60s: held up
+
+    Holding up the patch
+        cron/backup in vfs_read: 3 starts
+
+    With --patch-at 20s
+    The patch hasn't finished after 30s: it's held up by 1 task.
+    ...
+
+The starts are `--patch-at` and each step after it, up to and including `--patch-at` plus the
+window. There can be 1,000,000 at most. Each is rehearsed with all the other options.
+
+**Instants between the steps aren't tried.** Above, "25s to 35s" stands for just three starts, and
+"20s: held up" doesn't show that the patch is held up from 21s too. A smaller step misses less.
+
+| Outcome, from best to worst | Meaning | Of these, the worst has |
+|-|-|-|
+| `finishes` | The patch finishes | the longest patch |
+| `reversed` | It doesn't, and its reversal does | the longest reversal |
+| `held up` | Any other start that isn't stuck | the most holdouts in its last verdict |
+| `stuck` | The last verdict, which is the reversal's if there's one, says "never" | the same |
+
+The earliest start wins a tie. The output ends with the worst start's usual report, and the exit
+code is that start's.
 
 ## Writing a scenario
 Sections can be in one file or several, in any order. Indent with spaces. `#` begins a comment.
@@ -101,6 +143,12 @@ files, following the scripts or wording the report.
   at run time". Turning this judgment into "never" is only tested.
 - Of the tasks that are offered to the list of the last to leave, it keeps the latest, in order.
   Which tasks are offered is only tested.
+- A window rehearses each of its starts once, in order, with the same other settings, and all of the
+  above holds for each. That a start gets the same results as it does alone is only tested, and so
+  is turning the options into those settings.
+- The start that's called worst is one of those, and none is worse, or as bad and earlier. A window
+  that prints its report exits with 0 exactly when the patch finished from every start. The
+  stretches, the counts and the worst start's own report are only tested.
 
 ## Checked at run time
 The command stops with a panic, and gives no verdict, if one of these fails.
@@ -117,6 +165,10 @@ number and stack, in order. Another 150 runs go through the command itself, with
 exit codes. The model also runs on past the limit, to see that a task that "will never switch"
 doesn't.
 
+Windows are compared with the same model, run from boot for each start alone, on 2,000 random
+scenarios, and on about 100 more through the command. Another 4,000 starts have their whole reports
+compared, each from a kernel that was run on from an earlier start.
+
 The model's scenarios have four routines, and last well under a millisecond. Long times, large
 scenarios, several files and the refusal of bad input are tested by examples.
 
@@ -132,3 +184,8 @@ second.
 Each fork and each nudge is followed singly, and so is each call that takes time, outside a loop's
 skipped passes. A scenario with billions of those takes minutes or more. Each living task needs
 100 bytes or more, and nothing limits how many a scenario forks.
+
+A window runs one unpatched kernel on from start to start, and rehearses a copy at each. So the time
+before the window is simulated twice in all, the second time for the worst start's report. A million
+starts of the demo's read fix take half a second. Each start takes time for every task that's alive
+by then, or about 20ms for 100,000. Memory doesn't grow with the starts, beyond the lines printed.

@@ -657,5 +657,32 @@ test "the demo does what README.md says" with scenarios {
     reversed = run_command("kernel.txt tasks.txt read-fix.txt journal-fix.txt --reverse-after 45s")
     expect reversed.exit_code == 3
       and reversed.stdout.contains("The reversal finishes in 27.000005s.")
+
+    read_fix = "kernel.txt tasks.txt read-fix.txt"
+    expect run_command(read_fix).stdout.starts_with("The patch finishes in 15s.")
+    expect run_command("{read_fix} --patch-at 20s").stdout.starts_with("The patch finishes in 32.0")
+    expect run_command("{read_fix} --patch-at 21s --limit 30s").exit_code == 1
+
+    window = run_command("{read_fix} --window 1m --step 5s --limit 30s")
+    expect window.exit_code == 1
+    expect window.stdout.starts_with("""
+      The patch finishes from 10 of 13 starts.
+      The longest stretch that finishes is 0s to 15s.
+      The worst start is 20s.
+
+      Starts
+          0s to 15s: finishes in 15s at most
+          20s: held up
+          25s to 35s: finishes in 27.000004s at most
+          40s: held up
+          45s to 55s: finishes in 27.000004s at most
+          60s: held up
+
+      Holding up the patch
+          cron/backup in vfs_read: 3 starts
+
+      With --patch-at 20s
+      The patch hasn't finished after 30s: it's held up by 1 task.
+      """)
   })
 }

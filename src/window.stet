@@ -64,8 +64,7 @@ pub data Survey {
 }
 
 pub fn survey(program: Program, plan: Plan, window: Window) -> Survey {
-  // Each start is tried in turn, with the rest of the plan, until the next would be past the
-  // window.
+  // Each start is tried in turn, with the rest of the plan, until the next is past the window.
   claim before Unpatched.rehearse(_, _, tried) {
     tried == Plan { ..plan, patch_at: tried.patch_at }
       and tried.patch_at == plan.patch_at + Unpatched.rehearse.calls.size * window.step
