@@ -1,7 +1,10 @@
 # Notes
 
 ## Open questions
-None.
+- **Should a kill that comes too late still rule out "never"?** If `--kill-after` is longer than
+  `--limit` or `--reverse-after`, nobody is killed. But waiting longer would let the kill come, so by
+  rule 7 a named holdout in an endless run, sleep or loop gets "hasn't finished", and in a window
+  it's "held up" and not "stuck". A nudge that comes after the limit is treated in the same way.
 
 ## Rules that must always hold
 1. No task ever has old and new versions of patched routines on its stack together.
@@ -16,6 +19,8 @@ None.
    `--patch-at`. Trying one start never affects another.
 9. No start is skipped, and none is worse than the one called worst. So a window exits with 0 only
    if the patch finishes from every start.
+10. Only a named task that's holding up the patch when the kill comes is killed.
+11. A killed task takes no more steps, and a block is never cut short.
 
 ## Other rules
 ### Decided by the owner
@@ -35,16 +40,17 @@ None.
 - **There's no cap on the steps that a rehearsal follows.**
 
 ### A rehearsal
-- At one instant, the tasks' steps come first, then a nudge and the steps that it sets off, and then
-  the start of a patch or a reversal, or the limit. So a patch at 0s finds each task in its first
-  wait, and one that finishes just at the limit or at `--reverse-after` has finished.
+- At one instant, the tasks' steps come first, then a nudge and the steps that it sets off, then the
+  kill, and then the start of a patch or a reversal, or the limit. So a patch at 0s finds each task
+  in its first wait, and one that finishes just at the limit or at `--reverse-after` has finished.
 - Nudges are timed from the start of the patch, and afresh from the start of a reversal. Each ends
   one sleep at most, and one that finds a task running or blocked is lost.
 - A replacement's steps are all of its code. One that has none takes no time.
 - A routine's own code can't lead back to it. A script can nest a routine inside itself.
 - "Will never switch" is said of just those tasks that are already in an endless wait or loop inside
   a replaced routine. One that would reach such a step after the limit is just a holdout. While
-  nudges are on, `sleep forever` isn't endless, even if the next nudge comes after the limit.
+  nudges are on, `sleep forever` isn't endless, even if the next nudge comes after the limit. For a
+  task that has been killed, or that the patch's kill has yet to reach, only `block forever` is.
 - The last tasks to leave are listed latest first. Ties among them, and all the holdouts, go by the
   order of their `task` or `fork` lines and then by fork time. A child that leaves at the instant
   it's forked isn't listed.
@@ -56,6 +62,14 @@ None.
 - A report shows a control character in a file's name as U+FFFD.
 - Times in a report are from boot, apart from the lengths in the verdict and of a delay. A time in a
   scenario is rounded down to the microsecond, and has to be at least 1us.
+
+### The kill
+- A name stands for every task that has it, even if they come from several `fork` lines.
+- It takes a child that's forked at its own instant, and none that's forked later. If that child
+  dies at once, it's counted as killed, and isn't listed.
+- A task that's killed while it's blocked is counted and listed as killed when its block ends, even
+  if its next step would have let it switch. If the block outlasts the patch, it's a holdout like any
+  other, and isn't counted as killed. A reversal doesn't save it.
 
 ### A window
 - A stretch is a run of neighboring starts with one outcome, as long as it can be. The longest that
