@@ -114,6 +114,14 @@ pub fn Kernel.switch(edit self, index: Size, now: Micros) {
   }
 }
 
+// A killed task still uses its code, and stays in the counts until it has died and been removed.
+pub fn Kernel.kill(edit self, index: Size, now: Micros) {
+  proved require index < @tasks.size and @tasks[index].holds_up(@target)
+  proved require @tasks[index].last_step() <= now < @tasks[index].clock
+
+  @tasks[index].kill(now)
+}
+
 // Adds a child of a task, and returns its index.
 pub fn Kernel.fork(edit self, parent: Size, program: Program, script: ScriptId) -> Size {
   proved require parent < @tasks.size and @tasks[parent].last_step() == @tasks[parent].clock

@@ -10,21 +10,48 @@ part proofs/rehearsal
 
 import ./kernel { Kernel }
 import ./nudge { Nudger, Period }
-import ./program { Micros, Program, Span, Version }
-import ./slowest { Latecomer, Slowest }
+import ./program { Length, Micros, Program, Span, Version }
+import ./slowest { Departure, Latecomer, Slowest }
 import ./task { Task, Watch }
+
+// Which tasks may be killed, and how long after the patch starts. Every start of a window shares
+// the names.
+pub data Kill { names: Frozen<Set<Text>>, after: Length }
+
+fn Kill.is_for(self, program: Program, task: Task) -> Bool {
+  @names.has(program.scripts[task.script].name)
+}
 
 pub data Plan {
   patch_at: Span = 0,
   limit: Span,
   nudge_every: Period? = none,
   reverse_after: Span? = none,
+  kill: Kill? = none,
   slowest: Size = 10,  // How many latecomers to keep.
 }
 
 pub fn Plan.has_nudges(self) -> Bool { @nudge_every is not none }
 
-type Phase { target: Version, start: Micros, deadline: Micros, nudge_every: Period?, slowest: Size }
+type Phase {
+  target: Version,
+  start: Micros,
+  deadline: Micros,
+  nudge_every: Period?,
+  kill: Kill? = none,
+  slowest: Size,
+}
+
+// When a task will be killed if it's still pending, unless it's forked too late or time runs out.
+fn Phase.kill_time(self, program: Program, task: Task) -> Micros? {
+  kill = try @kill
+  time = @start + kill.after
+  if (task.forked_at else 0) <= time <= @deadline and kill.is_for(program, task) {
+    time
+  } else {
+    none
+  }
+}
 
 // What happened to the tasks that had to move.
 pub data Tally {
@@ -33,7 +60,8 @@ pub data Tally {
   switched_at_once: Size = 0,
   switched_later: Size = 0,
   exited: Size = 0,
-  nudges: Int = 0,  // Those that cut a sleep short.
+  killed: Size = 0,  // Those that died of the kill, which aren't counted as exited.
+  nudges: Int = 0,   // Those that cut a sleep short.
 }
 
 pub data Transition {
@@ -68,13 +96,13 @@ spec fn Transition.ends_with_last_step(self) -> Bool {
 }
 
 // Each task that's named is still in a replaced routine when time runs out, and any other that had
-// to move is counted as having switched or exited.
+// to move is counted as having switched, exited or been killed.
 spec fn Transition.names_its_holdouts(self) -> Bool {
   @tally.leaves(@holdouts.size) and every each in @holdouts { is_held(each, @target, @end) }
 }
 
 spec fn Tally.leaves(self, remaining: Int) -> Bool {
-  @at_start + @forked - @switched_at_once - @switched_later - @exited == remaining
+  @at_start + @forked - @switched_at_once - @switched_later - @exited - @killed == remaining
 }
 
 spec fn is_held(task: Task, target: Version, time: Micros) -> Bool {
@@ -147,6 +175,7 @@ pub fn Unpatched.rehearse(take self, program: Program, plan: Plan) -> Outcome {
     start: plan.patch_at,
     deadline: plan.patch_at + (plan.reverse_after else plan.limit),
     nudge_every: plan.nudge_every,
+    kill: plan.kill,
     slowest: plan.slowest,
   }
 
@@ -160,6 +189,7 @@ pub fn Unpatched.rehearse(take self, program: Program, plan: Plan) -> Outcome {
     target: :old,
     start: forward.deadline,
     deadline: forward.deadline + plan.limit,
+    kill: none,
   }
 
   Outcome { patch, reversal: transition(edit kernel, program, backward) }
@@ -263,7 +293,8 @@ fn transition(edit kernel: Kernel, program: Program, phase: Phase) -> Transition
 
 type Follower { index: Size, watch: Watch }
 
-// Runs a pending task, and each child that it forks, until it switches or exits, or time runs out.
+// Runs a pending task, and each child that it forks, until it switches, exits or dies, or time runs
+// out.
 fn follow(
   edit kernel: Kernel,
   program: Program,
@@ -301,8 +332,13 @@ fn follow(
     }
 
     index = follower.index
-    var watch = follower.watch
-    pause = kernel.run_pending(index, program, phase.deadline, edit watch)
+    var watch = Watch { ..follower.watch, kill_at: phase.kill_time(program, kernel.tasks[index]) }
+    var pause = kernel.run_pending(index, program, watch.kill_at else phase.deadline, edit watch)
+    if pause == :out_of_time and watch.kill_at is some(now) {
+      kernel.kill(index, now)
+      pause = kernel.run(index, program, phase.deadline)
+    }
+
     prove is_settled_from(kernel, index + 1, phase.deadline)
     match pause {
       :forked(script) => {
@@ -313,7 +349,7 @@ fn follow(
       }
       :safe => {
         left_at = kernel.tasks[index].clock
-        record.note_departure(kernel.tasks[index], watch, has_exited: false)
+        record.note_departure(kernel.tasks[index], watch, :switched)
         kernel.switch(index, left_at)
 
         // A holdout may fork millions of children, so let this one exit if it's going to. It gets
@@ -326,7 +362,8 @@ fn follow(
         prove is_settled_from(kernel, index, phase.deadline)
       }
       :exited => {
-        record.note_departure(kernel.tasks[index], watch, has_exited: true)
+        departure: Departure = if kernel.tasks[index].is_killed { :killed } else { :exited }
+        record.note_departure(kernel.tasks[index], watch, departure)
         kernel.remove(index)
       }
       :out_of_time => record.tally.nudges += watch.nudger.woken
@@ -334,8 +371,13 @@ fn follow(
   }
 }
 
-fn Transition.note_departure(edit self, leaver: Task, watch: Watch, has_exited: Bool) {
-  if has_exited { @tally.exited += 1 } else { @tally.switched_later += 1 }
+fn Transition.note_departure(edit self, leaver: Task, watch: Watch, departure: Departure) {
+  match departure {
+    :switched => @tally.switched_later += 1
+    :exited => @tally.exited += 1
+    :killed => @tally.killed += 1
+  }
+
   @tally.nudges += watch.nudger.woken
 
   // A child that left at the instant it was forked held nothing up.
@@ -344,7 +386,7 @@ fn Transition.note_departure(edit self, leaver: Task, watch: Watch, has_exited: 
     script: leaver.script,
     forked_at: leaver.forked_at,
     left_at: leaver.clock,
-    has_exited,
+    departure,
     nudges: watch.nudger.woken,
     longest,
   })

@@ -1,5 +1,6 @@
 import random { Rng }
 import ./helpers { program_of }
+import ./program { Activity }
 import ./worlds { random_plan, random_world, world_of_daemons }
 
 const second = 1_000_000
@@ -202,6 +203,102 @@ test "a child that was forked on the new code can hold up a reversal" {
 test "a patch that finishes at the instant of its reversal isn't reversed" {
   expect reversing("task a\n call read\n  run 20s").reversal is none
   expect reversing("task a\n call read\n  run 20.000001s").reversal?.end == 20 * second
+}
+
+// The same plan, with a kill after this many seconds.
+fn killing(names: [Text], seconds: Int, plan: Plan = Plan { limit: 60 * second }) -> Plan {
+  Plan { ..plan, kill: Kill { names: Frozen.of(Set.of(names)), after: seconds * second } }
+}
+
+test "a running or sleeping task dies at the kill, which is timed from the start of the patch" {
+  tasks = "task a\n call read\n  {each("run", "sleep")} {each("1h", "forever")}"
+  patch = patching(tasks, killing(["a"], 10, Plan { patch_at: 5 * second, limit: 60 * second }))
+  expect patch.is_released and patch.end == 15 * second
+  expect patch.tally == Tally { at_start: 1, killed: 1 }
+}
+
+test "a blocked task dies when its block ends, and takes no more steps" {
+  tasks = "task a\n call read\n  block 60s\n{each("", "  run 1h", "  fork c\n   run 1h")}"
+  patch = patching(tasks, killing(["a"], 10))
+  expect patch.is_released and patch.end == 60 * second
+  expect patch.tally == Tally { at_start: 1, killed: 1 }
+}
+
+test "a killed task whose block outlasts the patch is a holdout, and isn't counted as killed" {
+  patch = patching("task a\n call read\n  block 61s", killing(["a"], 10))
+  expect patch.holdouts.map(held => held.clock) == [61 * second]
+  expect patch.tally == Tally { at_start: 1 }
+}
+
+test "a killed task that outlasts the patch still dies if the kernel runs on" {
+  compiled = program_of(graph + "task a\n call read\n  block 20s\n  fork c\n   run 1h\n  run 1h")
+  var kernel = Kernel.boot(compiled)
+  advance(edit kernel, compiled, 0)
+  kernel.aim_at(:new, 0)
+  kernel.kill(0, second)
+  advance(edit kernel, compiled, 20 * second - 1)
+  expect kernel.pending() == 1
+  advance(edit kernel, compiled, 20 * second)
+  expect kernel.tasks.is_empty()
+}
+
+test "the kill spares a task that isn't named, or has switched" {
+  tasks = "task a\n call read\n  run 20s\ntask b\n call read\n  run 1s\n call read\n  run 1h"
+  patch = patching(tasks, killing(["b"], 10))
+  expect patch.end == 20 * second and patch.tally == Tally { at_start: 2, switched_later: 2 }
+}
+
+test "a child isn't killed with its parent, or a parent with its child" {
+  tasks = "task a\n call read\n  fork c\n   run 20s\n  run 30s"
+  expect patching(tasks, killing(["a"], 10)).end == 20 * second
+  expect patching(tasks, killing(["a/c"], 10)).end == 30 * second
+  expect patching(tasks, killing(["a", "a/c"], 10)).end == 10 * second
+}
+
+test "the kill comes once, and takes the children that have been forked by its instant" {
+  tasks = "task a\n call read\n  repeat 3\n   run 5s\n   fork c\n    run 20s"
+  patch = patching(tasks, killing(["a/c"], 10))
+  expect patch.tally == Tally { at_start: 1, forked: 3, switched_later: 1, exited: 1, killed: 2 }
+  expect patch.slowest.list().map(late => (late.departure.name, late.left_at / second))
+    == [("exited", 35), ("switched", 15), ("killed", 10)]
+}
+
+test "a name stands for the children of every line that gives it" {
+  tasks = "task a\n call read\n  fork c\n   run 1h\n  fork c\n   sleep 1h"
+  expect patching(tasks, killing(["a/c"], 10)).tally.killed == 2
+}
+
+test "the kill comes after a nudge and the steps that it sets off" {
+  plan = killing(["a"], 15, nudging)
+  expect patching("task a\n call read\n  sleep 1h", plan).tally.switched_later == 1
+  expect patching("task a\n call read\n  sleep 1h\n  block 5s", plan).end == 20 * second
+}
+
+test "the kill comes before a reversal or the limit at its instant, and not at all after one" {
+  plan = each(Plan { limit: 20 * second }, Plan { ..nudging, reverse_after: 20 * second })
+  tasks = "task a\n call read\n  run 1h"
+  expect patching(tasks, killing(["a"], 20, plan)).is_released
+  expect patching(tasks, killing(["a"], 21, plan)).holdouts[0].clock == 3600 * second
+}
+
+test "a reversal has no kill" {
+  plan = killing(["a"], each(10, 25), Plan { ..nudging, reverse_after: 20 * second })
+  outcome = rehearse(program_of(graph + stuck + "task a\n run 1s\n call read\n  run 50s"), plan)
+  expect outcome.reversal?.end == 51 * second and outcome.reversal?.tally.killed == 0
+}
+
+test "a delay that the kill cuts short counts up to the kill, so an earlier one may be the longest" {
+  tasks = "task a\n call read\n  block 4s\n  run 1h"
+  for (kill_at, activity, length) in [(8, Activity.block, 4), (9, Activity.run, 5)] {
+    longest = patching(tasks, killing(["a"], kill_at)).slowest.list()[0].longest
+    expect longest.spend.activity == activity and longest.length == length * second
+  }
+}
+
+test "skipping a loop doesn't skip the kill" {
+  tasks = "task a\n call read\n  repeat forever\n   run 3us\n   block 4us"
+  expect patching(tasks, killing(["a"], 1)).end == second          // 1us into a pass.
+  expect patching(tasks, killing(["a"], 4)).end == 4 * second + 3  // 4us into one.
 }
 
 fn is_trapped(steps: Str, plan: Plan) -> Bool {

@@ -109,9 +109,8 @@ fn add_count(edit out: Text, count: Int, label: Str) {
 }
 
 fn add_latecomer(edit out: Text, program: Program, latecomer: Latecomer) {
-  how = if latecomer.has_exited { "exited" } else { "switched" }
   out.add("    {task_name(program, latecomer.script, latecomer.forked_at)}")
-  out.add(": {how} at {show(latecomer.left_at)}")
+  out.add(": {latecomer.departure.name} at {show(latecomer.left_at)}")
   if latecomer.nudges > 0 { out.add(", after {latecomer.nudges.with_noun("nudge")}") }
 
   Delay { spend, routine, length } = latecomer.longest

@@ -2,11 +2,13 @@
 import ./program { Micros, ScriptId, Span }
 import ./task { Delay }
 
+pub type Departure = switched | exited | killed
+
 pub data Latecomer {
   script: ScriptId,
   forked_at: Micros?,
   left_at: Span,
-  has_exited: Bool,
+  departure: Departure,
   nudges: Int,
   longest: Delay,
 }

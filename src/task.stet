@@ -11,6 +11,7 @@ pub type Task {
   pub readonly stack: Stack,
   pub readonly clock: Micros = 0,  // When it will take its next step.
   pub readonly last_spend: Spend? = none,
+  pub readonly is_killed: Bool = false,  // If so, it dies at `clock` in place of taking that step.
   next: Address,
   loops: List<Loop> = [],
 
@@ -30,7 +31,7 @@ pub type Task {
     every outer in 0..inner { @loops[outer].depth <= @loops[inner].depth }
   }
 
-// When a task last took a step on each version, or 0 if it never has.
+// When a task last took a step on each version, or 0 if it never has. Dying counts as a step here.
 spec data LastSteps { on_old: Micros = 0, on_new: Micros = 0 }
 
 spec fn LastSteps.after_step(self, version: Version, at: Micros) -> LastSteps {
@@ -64,13 +65,18 @@ pub data Delay { spend: Spend, routine: RoutineId, length: Micros }
 
 // What a transition keeps for a pending task. The task is already partway through a spend at
 // `joined_at`, which is cleared once that spend has been dealt with.
-pub data Watch { nudger: Nudger, joined_at: Micros? = none, longest: Delay? = none }
+pub data Watch {
+  nudger: Nudger,
+  joined_at: Micros? = none,
+  kill_at: Micros? = none,  // When it will be killed, if it's still pending then.
+  longest: Delay? = none,
+}
 
 // `passes_left` includes the current pass, and is none in an endless loop. `depth` is how many
 // frames the loop is inside.
 type Loop { start: Address, depth: Size, passes_left: Passes?, pass_began: Micros, episode: Int }
 
-// Why a task stopped running.
+// Why a task stopped running. One that dies of a kill has exited.
 pub type Pause = out_of_time | safe | forked(ScriptId) | exited
 
 pub fn Task.new(program: Program, script: ScriptId) -> Task {
@@ -100,6 +106,15 @@ pub fn Task.switch_to(edit self, target: Version) {
   claim @stack.version == target
 
   @stack.switch_to(target)
+}
+
+// Kills a task that's partway through a run, sleep or block. It dies when it's next run.
+pub fn Task.kill(edit self, now: Micros) {
+  proved require @last_step() <= now < @clock
+
+  @is_killed = true
+  @loops.clear()
+  if @last_spend?.activity != :block { @clock = now }
 }
 
 // Whether the task is already in a wait or a loop that will keep it in a replaced routine for good.
@@ -161,6 +176,8 @@ pub fn Task.run(
   } else {
     @last_step_on(@stack.version) == @clock and @is_in_step_with(watch)
   }
+
+  if @is_killed { return @die_by(until) }
 
   is_pending = target is not none and target != @stack.version
   @episode += 1
@@ -228,6 +245,13 @@ pub fn Task.run(
   :out_of_time
 }
 
+fn Task.die_by(edit self, until: Micros) -> Pause {
+  if @clock > until { return :out_of_time }
+  @last_steps = proof_only(@last_steps.after_step(@stack.version, @clock))
+  @has_exited = proof_only(true)
+  :exited
+}
+
 // The compiler puts no way out of a loop but its `again`. "Will never switch" depends on that.
 inline fn Task.check_loops_end(self, depth: Size) {
   if @loops.last() is some(innermost) and innermost.depth >= depth {
@@ -254,7 +278,10 @@ inline fn Task.spend(
   @last_spend = spend
   @clock = watch.nudger.end_of(spend.activity, due, until)
   if @clock != due { @episode += 1 }
-  length = @clock - from
+
+  // A delay that the kill will cut short only counts up to the kill.
+  cut_at = if spend.activity == :block { endless } else { watch.kill_at else endless }
+  length = min(@clock, cut_at) - from
   if is_pending and length > (watch.longest?.length else 0) {
     watch.longest = Delay { spend, routine: @stack.innermost().routine, length }
   }
