@@ -1,4 +1,5 @@
 // How a rehearsal ends, in the terms that a window's report and the exit code use.
+import ./program { Program }
 import ./rehearsal { Outcome, Plan }
 
 // From best to worst.
@@ -9,17 +10,17 @@ pub table Ending | label: Str | exit_code: u8 {
   stuck          | "stuck"    | 1
 }
 
-pub fn Ending.of(plan: Plan, outcome: Outcome) -> Ending {
+pub fn Ending.of(program: Program, plan: Plan, outcome: Outcome) -> Ending {
   spec verdict = outcome.reversal else outcome.patch
   claim (result == :finishes) == outcome.patch.is_released
   claim (result == :reversed) == (not outcome.patch.is_released and verdict.is_released)
   claim (result == :stuck)
     == (not outcome.patch.is_released
       and not verdict.is_released
-      and any holdout in verdict.holdouts { holdout.is_trapped(plan.nudge_every is not none) })
+      and any holdout in verdict.holdouts { verdict.is_stuck_on(program, plan, holdout) })
 
   if outcome.patch.is_released { return :finishes }
   last = outcome.last()
   if last.is_released { return :reversed }
-  if last.count_trapped(plan) > 0 { :stuck } else { :held_up }
+  if last.count_trapped(program, plan) > 0 { :stuck } else { :held_up }
 }

@@ -1,11 +1,12 @@
 import ./helpers { program_of }
-import ./rehearsal { Plan }
+import ./rehearsal { Kill, Plan }
 
 // Patches `read` at 0s, with one task that takes these steps in it at once, and one that takes the
 // others in it from 1us, on the new code.
 fn ending_of(on_old: Str, on_new: Str, plan: Plan) -> Ending {
   tasks = "task a\n call read\n  {on_old}\ntask b\n run 1us\n call read\n  {on_new}"
-  Ending.of(plan, rehearsal.rehearse(program_of("routine read\nreplace read\n" + tasks), plan))
+  compiled = program_of("routine read\nreplace read\n" + tasks)
+  Ending.of(compiled, plan, rehearsal.rehearse(compiled, plan))
 }
 
 test "with no reversal, the patch's verdict is the last" {
@@ -26,4 +27,34 @@ test "after a reversal, it doesn't matter whether the patch would ever have fini
 test "an endless sleep is only stuck if no nudge will ever come" {
   expect ending_of("sleep forever", "run 1us", Plan { limit: 10, nudge_every: 11 }) == :held_up
   expect ending_of("sleep forever", "run 1us", Plan { limit: 10 }) == :stuck
+}
+
+fn kill_of(name: Str, after: Int) -> Kill { Kill { names: Frozen.of(Set.of([name])), after } }
+
+test "a holdout isn't stuck if a kill after the limit would end it" {
+  steps = each("run forever", "sleep forever", "repeat forever\n   block 3us")
+  expect ending_of(steps, "run 1us", Plan { limit: 10, kill: kill_of("a", 11) }) == :held_up
+  expect ending_of(steps, "run 1us", Plan { limit: 20, kill: kill_of("a", 11) }) == :finishes
+  expect ending_of(steps, "run 1us", Plan { limit: 10, kill: kill_of("b", 11) }) == :stuck
+}
+
+test "a killed task isn't stuck in its loop, as it will die when its block ends" {
+  plan = Plan { limit: 10, kill: kill_of("a", 5) }
+  expect ending_of("repeat forever\n   block 20us", "run 1us", plan) == :held_up
+}
+
+test "an endless block is stuck, whenever the kill comes" {
+  plan = Plan { limit: 10, kill: kill_of("a", each(5, 10, 11)) }
+  expect ending_of("block forever", "run 1us", plan) == :stuck
+}
+
+test "a named child that was forked after the kill can be stuck" {
+  plan = Plan { limit: 10, kill: kill_of("a/c", 5) }
+  expect ending_of("run 5us\n  fork c\n   run forever", "run 1us", plan) == :finishes
+  expect ending_of("run 6us\n  fork c\n   run forever", "run 1us", plan) == :stuck
+}
+
+test "a named task can be stuck in a reversal, however late the kill" {
+  plan = Plan { limit: 10, reverse_after: 5, kill: kill_of("b", each(3, 8, 100)) }
+  expect ending_of("block 6us", "run forever", plan) == :stuck
 }

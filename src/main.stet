@@ -74,7 +74,7 @@ fn run(options: Options) -> u8 {
 fn report_start(compiled: Program, plan: Plan) -> u8 {
   outcome = rehearsal.rehearse(compiled, plan)
   io.with_stdout(add => add(report.render(compiled, plan, outcome)))
-  Ending.of(plan, outcome).exit_code
+  Ending.of(compiled, plan, outcome).exit_code
 }
 
 fn report_window(compiled: Program, plan: Plan, starts: Window) -> u8 {

@@ -75,9 +75,17 @@ pub data Transition {
   all_tasks: ProofOnly<List<Task>> = proof_only([]),  // Alive or not, since the kernel booted.
 }
 
+// Whether a holdout would still be one after any wait. A longer wait lets a late kill come.
+pub fn Transition.is_stuck_on(self, program: Program, plan: Plan, holdout: Task) -> Bool {
+  if not holdout.is_trapped(plan.has_nudges()) { return false }
+  kill = plan.kill else return true
+  awaits_kill = @target == :new and @start + kill.after > @end and kill.is_for(program, holdout)
+  not awaits_kill or holdout.is_blocked_for_good()
+}
+
 // How many of the holdouts will never switch.
-pub fn Transition.count_trapped(self, plan: Plan) -> Size {
-  @holdouts.count(holdout => holdout.is_trapped(plan.has_nudges()))
+pub fn Transition.count_trapped(self, program: Program, plan: Plan) -> Size {
+  @holdouts.count(holdout => @is_stuck_on(program, plan, holdout))
 }
 
 spec fn Transition.covers(self, target: Version, start: Int, deadline: Int) -> Bool {

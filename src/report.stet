@@ -11,9 +11,9 @@ pub fn render(program: Program, plan: Plan, outcome: Outcome) -> Text {
   // Whether to say "never" is always judged by the nudges that the rehearsal had.
   claim before Task.is_trapped(_, is_nudged) { is_nudged == (plan.nudge_every is not none) }
 
-  var out = "{verdict("patch", plan, outcome.patch)}\n"
+  var out = "{verdict("patch", program, plan, outcome.patch)}\n"
   if outcome.reversal is some(reversal) {
-    out.add("{verdict("reversal", plan, reversal)}\n")
+    out.add("{verdict("reversal", program, plan, reversal)}\n")
   } else if plan.reverse_after is some(delay) {
     out.add("There's no reversal after {show(delay)}, as the old code has been released by then.\n")
   }
@@ -62,11 +62,11 @@ fn add_holders(edit out: Text, subject: Str, holders: Holders) {
   }
 }
 
-fn verdict(subject: Str, plan: Plan, transition: Transition) -> Text {
+fn verdict(subject: Str, program: Program, plan: Plan, transition: Transition) -> Text {
   took = show(transition.end - transition.start)
   if transition.is_released { return "The {subject} finishes in {took}." }
   holdouts = transition.holdouts.size.with_noun("task")
-  trapped = transition.count_trapped(plan)
+  trapped = transition.count_trapped(program, plan)
   if trapped == 0 {
     return "The {subject} hasn't finished after {took}: it's held up by {holdouts}."
   }
@@ -99,9 +99,7 @@ fn add_transition(edit out: Text, program: Program, plan: Plan, transition: Tran
   if not latecomers.is_empty() { out.add("\n  Last to leave the {leaving} code\n") }
   for latecomer in latecomers { add_latecomer(edit out, program, latecomer) }
 
-  if not transition.holdouts.is_empty() {
-    add_holdouts(edit out, program, plan, transition.holdouts)
-  }
+  if not transition.holdouts.is_empty() { add_holdouts(edit out, program, plan, transition) }
 }
 
 fn add_count(edit out: Text, count: Int, label: Str) {
@@ -119,10 +117,11 @@ fn add_latecomer(edit out: Text, program: Program, latecomer: Latecomer) {
 }
 
 // Tasks that would be described in the same words are listed once, with their count.
-fn add_holdouts(edit out: Text, program: Program, plan: Plan, holdouts: [Task]) {
+fn add_holdouts(edit out: Text, program: Program, plan: Plan, transition: Transition) {
   var counts = Map<Text, Int>()
-  for holdout in holdouts.sorted_by(each => (each.script, each.forked_at else 0)) {
-    counts.increment(describe_holdout(program, plan, holdout))
+  for holdout in transition.holdouts.sorted_by(each => (each.script, each.forked_at else 0)) {
+    is_stuck = transition.is_stuck_on(program, plan, holdout)
+    counts.increment(describe_holdout(program, holdout, is_stuck))
   }
 
   out.add("\n  Holdouts, with * on replaced routines\n")
@@ -143,13 +142,13 @@ fn source_of(program: Program, spend: Spend) -> Text {
   printf.replace_control_chars(program.describe(program.places[spend.address]))
 }
 
-fn describe_holdout(program: Program, plan: Plan, holdout: Task) -> Text {
+fn describe_holdout(program: Program, holdout: Task, is_stuck: Bool) -> Text {
   spend = holdout.last_spend else panic("a task only runs out of time in a run, sleep or block")
   until = if holdout.clock == endless { "forever" } else { "until {show(holdout.clock)}" }
   var out = task_name(program, holdout.script, holdout.forked_at)
   out.add(": {doing(spend.activity)} {until}")
   out.add(" ({source_of(program, spend)})")
-  out.add(if holdout.is_trapped(plan.has_nudges()) { ", will never switch\n" } else { "\n" })
+  out.add(if is_stuck { ", will never switch\n" } else { "\n" })
   for frame in reverse holdout.stack.frames {
     name = program.routines[frame.routine].name
     match frame.version {

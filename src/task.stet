@@ -127,6 +127,11 @@ pub fn Task.is_trapped(self, is_nudged: Bool) -> Bool {
     or @loops.any(each => each.passes_left is none and each.depth > outermost)
 }
 
+// The one trap that a kill doesn't end.
+pub fn Task.is_blocked_for_good(self) -> Bool {
+  @clock == endless and @last_spend?.activity == :block
+}
+
 spec fn Task.waits_for_good(self, is_nudged: Bool) -> Bool {
   not @stack.is_safe() and @clock == endless and not (is_nudged and @last_spend?.activity == :sleep)
 }

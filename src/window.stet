@@ -20,9 +20,9 @@ pub fn Window.count_starts(self) -> Int {
 // How one start went. Of two with the same ending, the one with the higher severity is worse.
 pub data Trial { start: Span, ending: Ending, severity: Int }
 
-fn Trial.of(plan: Plan, outcome: Outcome) -> Trial {
+fn Trial.of(program: Program, plan: Plan, outcome: Outcome) -> Trial {
   spec verdict = outcome.reversal else outcome.patch
-  claim result.start == plan.patch_at and result.ending == Ending.of(plan, outcome)
+  claim result.start == plan.patch_at and result.ending == Ending.of(program, plan, outcome)
   claim if outcome.carries_out(plan) {
     result.severity == match result.ending {
       :finishes => outcome.patch.end - plan.patch_at
@@ -31,7 +31,7 @@ fn Trial.of(plan: Plan, outcome: Outcome) -> Trial {
     }
   }
 
-  ending = Ending.of(plan, outcome)
+  ending = Ending.of(program, plan, outcome)
   last = outcome.last()
   severity = if last.is_released { last.end - last.start } else { last.holdouts.size }
   Trial { start: plan.patch_at, ending, severity }
@@ -75,11 +75,11 @@ pub fn survey(program: Program, plan: Plan, window: Window) -> Survey {
 
   // The one that's called worst was tried, and none is worse, or as bad and earlier.
   claim any Unpatched.rehearse(_, _, tried) returned outcome {
-    Trial.of(tried, outcome) == result.worst
+    Trial.of(program, tried, outcome) == result.worst
   }
 
   claim every Unpatched.rehearse(_, _, tried) returned outcome {
-    not goes_before(Trial.of(tried, outcome), result.worst)
+    not goes_before(Trial.of(program, tried, outcome), result.worst)
   }
 
   // The office is never told that a window is safe if the patch could fail to finish at a start.
@@ -94,13 +94,15 @@ pub fn survey(program: Program, plan: Plan, window: Window) -> Survey {
     invariant if index == 0 {
       found.worst == Trial { start: plan.patch_at, ending: :finishes, severity: 0 }
     } else {
-      any Unpatched.rehearse(_, _, tried) returned ended { Trial.of(tried, ended) == found.worst }
+      any Unpatched.rehearse(_, _, tried) returned ended {
+        Trial.of(program, tried, ended) == found.worst
+      }
     }
 
     attempt = Plan { ..plan, patch_at: plan.patch_at + index * window.step }
     unpatched.run_to(program, attempt.patch_at)
     outcome = (copy unpatched).rehearse(program, attempt)
-    trial = Trial.of(attempt, outcome)
+    trial = Trial.of(program, attempt, outcome)
     if trial.is_worse_than(found.worst) { found.worst = trial }
     add_to_stretch(edit found.stretches, trial, outcome.patch.end - outcome.patch.start)
     found.holding_patch.add_start(program, outcome.patch.holdouts)
