@@ -6,7 +6,7 @@ import ./compile { Source }
 import ./ending { Ending }
 import ./nudge { Period }
 import ./program { Mistake, Program }
-import ./rehearsal { Plan }
+import ./rehearsal { Kill, Plan }
 import ./report
 import ./window { Window }
 
@@ -24,9 +24,14 @@ data Options {
   limit: Duration = 10m,        // how long to wait for the tasks to switch
   nudge_every: Duration = 15s,  // how often to wake the sleepers that hold it up, or 0s not to
   reverse_after: Duration?,     // reverse the patch if it hasn't finished in this time
+  kill: List<Text>,             // kill the tasks with this name if they hold it up
+  kill_after: Duration?,        // how long after the patch starts to kill them
   slowest: Size = 10,           // how many of the last tasks to switch to list
 }
   where (reverse_after else 0s) <= limit, "--reverse-after is longer than --limit",
+    kill.is_empty() or kill_after is not none, "--kill needs --kill-after",
+    kill_after is none or not kill.is_empty(), "--kill-after needs --kill",
+    (kill_after else 1us) >= 1us, "--kill-after has to be at least 1us",
     step is none or window is not none, "--step needs --window",
     (step else default_step) >= 1us, "--step has to be at least 1us",
     (window else 0s) / (step else default_step) < 1_000_000,
@@ -42,6 +47,8 @@ Options is cli.Cli {
   limit as "--limit TIME",
   nudge_every as "--nudge-every TIME",
   reverse_after as "--reverse-after TIME",
+  kill as "--kill NAME",
+  kill_after as "--kill-after TIME",
   slowest as "--slowest N"
 }
 
@@ -58,11 +65,19 @@ fn run(options: Options) -> u8 {
     return io.report(2, "rehearse: none of the files has a `task`")
   }
 
+  if compiled.first_unknown_task(options.kill) is some(name) {
+    message = "can't kill {name}, as no `task` or `fork` line gives that name"
+    return io.report(2, "rehearse: {system.unquoted_line(message)}")
+  }
+
   plan = Plan {
     patch_at: options.patch_at.micros(),
     limit: options.limit.micros(),
     nudge_every: Period.of(options.nudge_every.micros()),
     reverse_after: options.reverse_after?.micros(),
+    kill: options.kill_after.map(after => {
+      Kill { names: Frozen.of(Set.of(options.kill)), after: after.micros() }
+    }),
     slowest: options.slowest,
   }
 

@@ -573,6 +573,354 @@ test "a step needs a window and at least 1us, and there are a million starts at 
   })
 }
 
+test "a running task is killed, and the patch finishes" with scenarios {
+  scenario = """
+    routine read
+    replace read
+    task backup
+      call read
+        run 1h
+    task ledger
+      call read
+        block 2s
+    """
+  with_tool(() => {
+    write_file("s.txt", scenario)
+    expect run_command("s.txt --kill backup --kill-after 30s") == CommandResult {
+      stdout: """
+        The patch finishes in 30s.
+
+        Patching, from 0s to 30s
+                2 on the old code at the start
+                0 forked on it
+                0 switched at once
+                1 switched later
+                0 exited without switching
+                1 killed
+                0 still on the old code, so it's released
+
+          Last to leave the old code
+            backup: killed at 30s
+                longest delay: running for 30s in read (s.txt:5)
+            ledger: switched at 2s
+                longest delay: blocked for 2s in read (s.txt:8)
+
+        """,
+    }
+  })
+}
+
+test "a killed child holds up the patch until its block ends" with scenarios {
+  scenario = """
+    routine read
+    replace read
+    task cron
+      sleep 20s
+      fork backup
+        call read
+          block 32s
+          run 1h
+      sleep 1h
+    """
+  with_tool(() => {
+    write_file("s.txt", scenario)
+    command = "s.txt --patch-at 25s --kill cron/backup --kill-after 10s"
+    expect run_command(command) == CommandResult {
+      stdout: """
+        The patch finishes in 27s.
+
+        Patching, from 25s to 52s
+                2 on the old code at the start
+                0 forked on it
+                1 switched at once
+                0 switched later
+                0 exited without switching
+                1 killed
+                0 still on the old code, so it's released
+
+          Last to leave the old code
+            cron/backup (forked at 20s): killed at 52s
+                longest delay: blocked for 27s in read (s.txt:7)
+
+        """,
+    }
+  })
+}
+
+test "a task that switches at the instant of the kill isn't killed" with scenarios {
+  scenario = """
+    routine read
+    replace read
+    task exact
+      call read
+        run 30s
+    task napper
+      call read
+        sleep 1h
+        sleep 1h
+    task poller
+      call read
+        run 1s
+        repeat 3
+          sleep 1h
+    """
+  with_tool(() => {
+    write_file("s.txt", scenario)
+    command = "s.txt --kill exact --kill napper --kill poller --kill-after 30s"
+    expect run_command(command) == CommandResult {
+      stdout: """
+        The patch finishes in 30s.
+
+        Patching, from 0s to 30s
+                3 on the old code at the start
+                0 forked on it
+                0 switched at once
+                2 switched later
+                0 exited without switching
+                1 killed
+                0 still on the old code, so it's released
+          Nudges cut short 4 sleeps.
+
+          Last to leave the old code
+            exact: switched at 30s
+                longest delay: running for 30s in read (s.txt:5)
+            napper: switched at 30s, after 2 nudges
+                longest delay: asleep for 15s in read (s.txt:8)
+            poller: killed at 30s, after 2 nudges
+                longest delay: asleep for 15s in read (s.txt:14)
+
+        """,
+    }
+  })
+}
+
+test "a kill at the limit leaves a killed task's children, and a blocked task" with scenarios {
+  scenario = """
+    routine read
+    replace read
+    task server
+      call read
+        repeat 10
+          fork worker
+            run 18s
+          run 8s
+    task mount
+      call read
+        block 5m
+    """
+  with_tool(() => {
+    write_file("s.txt", scenario)
+    command = "s.txt --kill server --kill mount --kill-after 20s --limit 20s"
+    expect run_command(command) == CommandResult {
+      exit_code: 1,
+      stdout: """
+        The patch hasn't finished after 20s: it's held up by 3 tasks.
+
+        Patching, from 0s to 20s
+                3 on the old code at the start
+                2 forked on it
+                0 switched at once
+                0 switched later
+                1 exited without switching
+                1 killed
+                3 still on the old code, so it's kept
+
+          Last to leave the old code
+            server: killed at 20s
+                longest delay: running for 8s in read (s.txt:8)
+            server/worker (forked at 0s): exited at 18s
+                longest delay: running for 18s in read (s.txt:7)
+
+          Holdouts, with * on replaced routines
+            server/worker (forked at 8s): running until 26s (s.txt:7)
+              * read (old)
+            server/worker (forked at 16s): running until 34s (s.txt:7)
+              * read (old)
+            mount: blocked until 300s (s.txt:11)
+              * read (old)
+
+        """,
+    }
+  })
+}
+
+test "a reversal has no kill, and no count of the killed" with scenarios {
+  scenario = """
+    routine read
+    replace read
+    task backup
+      call read
+        run 7s
+      call read
+        run 1h
+    task audit
+      run 1s
+      call read
+        run 40s
+    task ledger
+      call read
+        run 1m
+    """
+  with_tool(() => {
+    write_file("s.txt", scenario)
+    command = "s.txt --kill backup --kill audit --kill-after 5s --reverse-after 10s"
+    expect run_command(command) == CommandResult {
+      exit_code: 3,
+      stdout: """
+        The patch hasn't finished after 10s: it's held up by 1 task.
+        The reversal finishes in 31s.
+
+        Patching, from 0s to 10s
+                3 on the old code at the start
+                0 forked on it
+                1 switched at once
+                0 switched later
+                0 exited without switching
+                1 killed
+                1 still on the old code, so it's kept
+
+          Last to leave the old code
+            backup: killed at 5s
+                longest delay: running for 5s in read (s.txt:5)
+
+          Holdouts, with * on replaced routines
+            ledger: running until 60s (s.txt:14)
+              * read (old)
+
+        Reversing, from 10s to 41s
+                1 on the new code at the start
+                0 forked on it
+                0 switched at once
+                1 switched later
+                0 exited without switching
+                0 still on the new code, so it's released
+
+          Last to leave the new code
+            audit: switched at 41s
+                longest delay: running for 31s in read (s.txt:11)
+
+        """,
+    }
+  })
+}
+
+test "in a window, the kill is timed from each start" with scenarios {
+  scenario = """
+    routine read
+    replace read
+    task backup
+      run 5s
+      call read
+        run 20s
+        block 25s
+    """
+  with_tool(() => {
+    write_file("s.txt", scenario)
+    command = "s.txt --window 40s --step 10s --limit 12s --kill backup --kill-after 8s"
+    expect run_command(command) == CommandResult {
+      exit_code: 1,
+      stdout: """
+        The patch finishes from 3 of 5 starts.
+        The longest stretch that finishes is 0s to 10s.
+        The worst start is 20s.
+
+        Starts
+            0s to 10s: finishes in 8s at most
+            20s to 30s: held up
+            40s: finishes in 10s at most
+
+        Holding up the patch
+            backup in read: 2 starts
+
+        With --patch-at 20s
+        The patch hasn't finished after 12s: it's held up by 1 task.
+
+        Patching, from 20s to 32s
+                1 on the old code at the start
+                0 forked on it
+                0 switched at once
+                0 switched later
+                0 exited without switching
+                0 killed
+                1 still on the old code, so it's kept
+
+          Holdouts, with * on replaced routines
+            backup: blocked until 50s (s.txt:7)
+              * read (old)
+
+        """,
+    }
+  })
+}
+
+test "a kill after the limit takes nobody" with scenarios {
+  scenario = """
+    routine read
+    replace read
+    task backup
+      call read
+        run 1h
+    """
+  with_tool(() => {
+    write_file("s.txt", scenario)
+    expect run_command("s.txt --kill backup --kill-after 2m --limit 1m") == CommandResult {
+      exit_code: 1,
+      stdout: """
+        The patch hasn't finished after 60s: it's held up by 1 task.
+
+        Patching, from 0s to 60s
+                1 on the old code at the start
+                0 forked on it
+                0 switched at once
+                0 switched later
+                0 exited without switching
+                0 killed
+                1 still on the old code, so it's kept
+
+          Holdouts, with * on replaced routines
+            backup: running until 3600s (s.txt:5)
+              * read (old)
+
+        """,
+    }
+  })
+}
+
+test "a kill needs both options, a time, and names that the scenario gives" with scenarios {
+  tasks = "task cron\n sleep 20s\n fork backup\n  call vfs_read\n   block 32s\n   run 1h\n sleep 1h"
+  with_tool(() => {
+    expect rehearse(tasks, "--kill cron") == refusal("--kill needs --kill-after (see --help)")
+    for time in ["10s", "0s"] {
+      expect rehearse(tasks, "--kill-after {time}")
+        == refusal("--kill-after needs --kill (see --help)")
+    }
+
+    expect rehearse(tasks, "--kill cron --kill-after 0s")
+      == refusal("--kill-after has to be at least 1us (see --help)")
+
+    for name in ["backup", "cron/", "Cron", "vfs_read", "cron,cron/backup"] {
+      for window in ["", "--window 5s"] {
+        expect rehearse(tasks, "--kill cron --kill {name} --kill-after 10s {window}")
+          == refusal("can't kill {name}, as no `task` or `fork` line gives that name")
+      }
+    }
+
+    // A name may be given twice, and its task needn't ever start.
+    expect rehearse(tasks, "--kill cron/backup --kill cron/backup --kill-after 1us").exit_code == 0
+  })
+}
+
+test "a task that a late kill would end isn't called hopeless" with scenarios {
+  with_tool(() => {
+    tasks = "task a\n call vfs_read\n  run forever"
+    for wait in ["--limit 1m", "--reverse-after 1m"] {
+      report = rehearse(tasks, "--kill a --kill-after 2m {wait}").stdout
+      expect report.starts_with("The patch hasn't finished after 60s: it's held up by 1 task.\n")
+      expect report.contains("a: running forever (tasks:3)\n")
+    }
+  })
+}
+
 fn options_for(plan: Plan) -> Text {
   var options = "--patch-at {plan.patch_at}us --limit {plan.limit}us --slowest {plan.slowest}"
   options.add(" --nudge-every {plan.nudge_every else 0}us")

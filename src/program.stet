@@ -72,6 +72,13 @@ pub fn Program.mistake(self, place: Place, message: Str) -> Mistake {
   Mistake { place: @describe(place), message }
 }
 
+// The first of these names that no script has.
+pub fn Program.first_unknown_task(self, names: [Text]) -> Text? {
+  if names.is_empty() { return none }
+  known = Set.of(@scripts.map(script => script.name))
+  names.first_where(name => not known.has(name))
+}
+
 pub fn Routine.entry_on(self, version: Version) -> Address {
   if version == :new and @replacement is some(replacement) { replacement.entry } else { @entry }
 }

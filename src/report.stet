@@ -89,6 +89,10 @@ fn add_transition(edit out: Text, program: Program, plan: Plan, transition: Tran
   add_count(edit out, tally.switched_at_once, "switched at once")
   add_count(edit out, tally.switched_later, "switched later")
   add_count(edit out, tally.exited, "exited without switching")
+  if transition.target == :new and plan.kill is not none {
+    add_count(edit out, tally.killed, "killed")
+  }
+
   fate = if transition.is_released { "released" } else { "kept" }
   add_count(edit out, transition.holdouts.size, "still on the {leaving} code, so it's {fate}")
   if tally.nudges > 0 {
