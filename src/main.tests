@@ -4,7 +4,7 @@ import server/scenarios { CommandResult, run_command, start_command, write_file 
 import ./model
 import ./model_report { expected_report }
 import ./model_window { expected_window_report, modeled_starts, worst_of }
-import ./worlds { random_plan, random_world }
+import ./worlds { plan_for, random_world }
 
 const kernel = """
   routine sys_read calls vfs_read
@@ -925,17 +925,23 @@ fn options_for(plan: Plan) -> Text {
   var options = "--patch-at {plan.patch_at}us --limit {plan.limit}us --slowest {plan.slowest}"
   options.add(" --nudge-every {plan.nudge_every else 0}us")
   if plan.reverse_after is some(delay) { options.add(" --reverse-after {delay}us") }
+  if plan.kill is some(kill) {
+    for name in kill.names.value { options.add(" --kill {name}") }
+    options.add(" --kill-after {kill.after}us")
+  }
+
   options
 }
 
 test "the command's output and exit code agree with the model" with scenarios {
   set_time_limit(120s)
+  has_kill = each(false, true)
   with_tool(() => {
     var endings = Set<List<Bool>>()
     for seed in 0..150 {
       var rng = random.new(seed)
       world = random_world(edit rng)
-      plan = random_plan(edit rng)
+      plan = plan_for(edit rng, world, has_kill)
       write_file("s", world.text())
       result = run_command("s {options_for(plan)}")
       if world.new_code.is_empty() {
@@ -962,13 +968,14 @@ test "the command's output and exit code agree with the model" with scenarios {
 
 test "a window agrees with the model, and ends as its worst start does alone" with scenarios {
   set_time_limit(120s)
+  has_kill = each(false, true)
   with_tool(() => {
     var outcomes = Set<Text>()
     for seed in 0..100 {
       var rng = random.new(seed)
       world = random_world(edit rng)
       if world.new_code.is_empty() { continue }
-      plan = random_plan(edit rng)
+      plan = plan_for(edit rng, world, has_kill)
       (length, step) = (rng.below(25), rng.between(1, 6))
       write_file("s", world.text())
       result = run_command("s {options_for(plan)} --window {length}us --step {step}us")

@@ -1,7 +1,7 @@
 // A plain model, written from README.md. All the tasks move together, a microsecond at a time. It
 // has no instructions, masks or counts of users, and shares no code with the real rehearsal.
 // report.tests compares the two.
-import ./rehearsal { Plan, Tally }
+import ./rehearsal { Kill, Plan, Tally }
 import ./worlds { Line, Step, World }
 
 // `again` is what's left of a loop that has begun.
@@ -20,6 +20,8 @@ pub data Process {
   line: Line = 0,
   wakes_at: Int? = 0,
   is_alive: Bool = true,
+  is_killed: Bool = false,
+  awaits_kill: Bool = false,  // It's named, and the patch was given up before the kill came.
   nudges: Int = 0,
   spent: Int = 0,  // How much of this transition has gone on what it's doing now.
   longest: Wait = Wait {},
@@ -51,6 +53,7 @@ fn Process.schedule(edit self, steps: [Step]) {
 
 // Whether it's already in an endless wait or loop inside a replaced routine, as NOTES.md puts it.
 pub fn Process.is_trapped(self, is_nudged: Bool) -> Bool {
+  if @is_killed or @awaits_kill { return @wakes_at is none and @doing == "block" }
   if @wakes_at is none and not (@doing == "sleep" and is_nudged) { return true }
   var depth = @stack.size
   for work in reverse @to_do {
@@ -75,10 +78,15 @@ fn Model.switch_if_safe(edit self, index: Int) -> Bool {
 fn Model.take_step(edit self, index: Int) {
   is_pending = @is_pending(@processes[index])
   edit process = @processes[index]
+  if process.is_killed { process.to_do.clear() }
   match process.to_do.pop() {
     none => {
       process.is_alive = false
-      @tally.exited += Int(is_pending)
+      if process.is_killed {
+        @tally.killed += Int(is_pending)
+      } else {
+        @tally.exited += Int(is_pending)
+      }
     }
     some(:leave) => _ = process.stack.pop()
     some(:step(:unwind)) => process.stack.clear()
@@ -164,7 +172,18 @@ fn Model.nudge(edit self) {
   @take_due_steps()
 }
 
-fn Model.transition(edit self, target: Str, limit: Int, nudge_every: Int?) -> Summary {
+fn Model.kill(edit self, names: Set<Text>) {
+  for edit process in @processes {
+    if names.has(process.name) and process.version == "old" {
+      process.is_killed = true
+      if process.doing != "block" { process.wakes_at = @now }
+    }
+  }
+
+  @take_due_steps()
+}
+
+fn Model.transition(edit self, target: Str, limit: Int, nudge_every: Int?, kill: Kill?) -> Summary {
   start = @now
   @target = target
   @latecomers.clear()
@@ -181,9 +200,14 @@ fn Model.transition(edit self, target: Str, limit: Int, nudge_every: Int?) -> Su
     @tick()
     @take_due_steps()
     if nudge_every is some(period) and (@now - start) % period == 0 { @nudge() }
+    if kill is some(order) and @now == start + order.after { @kill(order.names.value) }
   }
 
-  holdouts = @processes.filter(process => process.version != target)
+  var holdouts = @processes.filter(process => process.version != target)
+  if kill is some(order) and order.after > limit {
+    for edit held in holdouts { held.awaits_kill = order.names.has(held.name) }
+  }
+
   Summary {
     start,
     end: @now,
@@ -213,9 +237,9 @@ pub fn modeled(world: World, plan: Plan) -> List<Summary> {
     model.take_due_steps()
   }
 
-  patch = model.transition("new", plan.reverse_after else plan.limit, plan.nudge_every)
+  patch = model.transition("new", plan.reverse_after else plan.limit, plan.nudge_every, plan.kill)
   if patch.is_released or plan.reverse_after is none { return [patch] }
-  [patch, model.transition("old", plan.limit, plan.nudge_every)]
+  [patch, model.transition("old", plan.limit, plan.nudge_every, none)]
 }
 
 // The replaced routines that no script leads to, on the old code.

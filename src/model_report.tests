@@ -21,7 +21,8 @@ pub fn expected_report(world: World, plan: Plan, summaries: [Summary], printed: 
 
   for phase, summary in summaries {
     (title, code) = [("Patching", "old"), ("Reversing", "new")][phase]
-    out.add("\n{title}, from {show(summary.start)} to {show(summary.end)}\n{totals(summary, code)}")
+    out.add("\n{title}, from {show(summary.start)} to {show(summary.end)}\n")
+    out.add(totals(summary, code, has_kill: phase == 0 and plan.kill is not none))
     if plan.slowest > 0 and not summary.latecomers.is_empty() {
       out.add("\n  Last to leave the {code} code\n")
       add_in_order(edit out, summary.latecomers.map(late => latecomer(late)), plan.slowest, printed)
@@ -45,10 +46,10 @@ pub fn verdict(plan: Plan, summary: Summary) -> Text {
   "will never finish: after {took} {held}, and {trapped.with_commas()} will never switch"
 }
 
-fn totals(summary: Summary, code: Str) -> Text {
+fn totals(summary: Summary, code: Str, has_kill: Bool) -> Text {
   tally = summary.tally
   fate = if summary.is_released { "released" } else { "kept" }
-  rows: List<(Int, Text)> = [
+  var rows: List<(Int, Text)> = [
     (tally.at_start, "on the {code} code at the start"),
     (tally.forked, "forked on it"),
     (tally.switched_at_once, "switched at once"),
@@ -57,6 +58,7 @@ fn totals(summary: Summary, code: Str) -> Text {
     (summary.holdouts.size, "still on the {code} code, so it's {fate}"),
   ]
 
+  if has_kill { rows.insert(5, (tally.killed, "killed")) }
   var out = rows.map(((count, label)) => "{count.with_commas().pad_start(9)} {label}\n").join("")
   if tally.nudges > 0 {
     out.add("  Nudges cut short {tally.nudges.with_noun("sleep")}.\n")
@@ -68,7 +70,7 @@ fn totals(summary: Summary, code: Str) -> Text {
 type Entry { rank: (Int, (Int, Int), Int), text: Text }
 
 fn latecomer(late: Process) -> Entry {
-  how = if late.is_alive { "switched" } else { "exited" }
+  how = if late.is_alive { "switched" } else if late.is_killed { "killed" } else { "exited" }
   nudges: Text = if late.nudges == 0 { "" } else { ", after {late.nudges.with_noun("nudge")}" }
   wait = late.longest
   Entry {

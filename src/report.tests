@@ -8,7 +8,7 @@ import ./model_report { expected_report }
 import ./model_window { expected_window_report, modeled_starts, worst_of }
 import ./rehearsal { Unpatched }
 import ./window { Window }
-import ./worlds { World, random_plan, random_world }
+import ./worlds { World, plan_for, plan_with_kill, random_plan, random_world, world_of_servers }
 
 // Checks the report with every latecomer, and with just a few. Returns the model's results.
 fn compare(world: World, plan: Plan) -> List<Summary> {
@@ -27,6 +27,7 @@ test "a rehearsal agrees with the model" (seed: u32) {
   var rng = random.new(seed)
   world = random_world(edit rng)
   _ = compare(world, random_plan(edit rng))
+  _ = compare(world, plan_with_kill(edit rng, world))
 }
 
 test "the model's cases reach every kind of ending" {
@@ -63,13 +64,59 @@ fn kinds_of(plan: Plan, summary: Summary) -> List<Text> {
   kinds
 }
 
+test "a rehearsal with a kill agrees with the model, in cases of every kind" {
+  set_time_limit(120s)
+  var seen = Map<Text, Int>()
+  for seed in 0..10_000 {
+    var rng = random.new(seed)
+    world = if seed % 4 == 0 { world_of_servers(edit rng) } else { random_world(edit rng) }
+    plan = plan_with_kill(edit rng, world)
+    summaries = compare(world, plan)
+    for kind in kinds_of_kill(plan, summaries[0]) { seen.increment(kind) }
+    if summaries.size == 2 and summaries[0].holdouts.any(held => held.is_killed) {
+      seen.increment("still dying at the reversal")
+    }
+  }
+
+  expect seen.size == 13 and seen.all((_, count) => count >= 20)
+}
+
+fn kinds_of_kill(plan: Plan, patch: Summary) -> Set<Text> {
+  kill = plan.kill else panic("the plan has a kill")
+  kill_at = patch.start + kill.after
+  killed = patch.latecomers.filter(late => late.is_killed)
+  var kinds = Set.of(killed.map(late => "died in a {late.doing}"))
+  if patch.is_released and not killed.is_empty() { kinds.add("finished") }
+  if patch.tally.killed > killed.size { kinds.add("forked and killed at one instant") }
+  if killed.any(late => late.nudges > 0) { kinds.add("nudged first") }
+  if not patch.is_released and killed.any(late => late.left_at == patch.end) {
+    kinds.add("died at the limit")
+  }
+
+  for held in patch.holdouts.filter(each => kill.names.has(each.name)) {
+    is_trapped = held.is_trapped(plan.has_nudges())
+    if held.is_killed {
+      kinds.add(if is_trapped { "can't die" } else { "yet to die" })
+    }
+
+    if held.awaits_kill {
+      kinds.add(if is_trapped { "beyond a late kill" } else { "awaiting a late kill" })
+    }
+
+    if (held.forked_at else 0) > kill_at { kinds.add("forked after the kill") }
+  }
+
+  kinds
+}
+
 test "a kernel that's run on from one start to the next gives each the model's whole report" {
   set_time_limit(120s)
+  has_kill = each(false, true)
   for seed in 0..1000 {
     var rng = random.new(seed)
     world = random_world(edit rng)
     compiled = program_of(world.text())
-    var plan = Plan { ..random_plan(edit rng), slowest: 1 << 30 }
+    var plan = Plan { ..plan_for(edit rng, world, has_kill), slowest: 1 << 30 }
     var unpatched = Unpatched.boot(compiled, plan.patch_at)
     for _ in 0..4 {
       plan.patch_at += rng.below(12)
@@ -83,10 +130,11 @@ test "a kernel that's run on from one start to the next gives each the model's w
 test "a window's report agrees with the model, which tries each start alone" {
   set_time_limit(120s)
   var seen = Map<Text, Int>()
+  has_kill = each(false, true)
   for seed in 0..2000 {
     var rng = random.new(seed)
     world = random_world(edit rng)
-    plan = random_plan(edit rng)
+    plan = plan_for(edit rng, world, has_kill)
     span = Window { length: rng.below(25), step: rng.between(1, 6) }
     compiled = program_of(world.text())
     survey = window.survey(compiled, plan, span)
@@ -126,10 +174,11 @@ fn check_trapped(world: World, plan: Plan) -> Int {
 test "a task that's called trapped is still a holdout much later, in the model" {
   set_time_limit(120s)
   var in_patches = 0, in_reversals = 0
-  for seed in 0..1000 {
+  has_kill = each(false, true)
+  for seed in 0..2000 {
     var rng = random.new(seed)
     world = random_world(edit rng)
-    plan = random_plan(edit rng)
+    plan = plan_for(edit rng, world, has_kill)
     in_patches += check_trapped(world, Plan { ..plan, reverse_after: none })
     in_reversals += check_trapped(world, Plan { ..plan, reverse_after: plan.limit })
   }

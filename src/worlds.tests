@@ -1,7 +1,7 @@
 // Makes small random scenarios, as trees and as text. Times are a few microseconds, so that steps,
 // nudges and deadlines often fall on the same instant.
 import random { Rng }
-import ./rehearsal { Plan }
+import ./rehearsal { Kill, Plan }
 
 // Where a step is in the scenario's text. It's 0 until that has been written.
 pub type Line = Int
@@ -50,6 +50,18 @@ pub fn world_of_daemons(edit rng: Rng) -> World {
   world
 }
 
+// The same, but each task's steps go to children that it forks, every so often, inside a routine.
+pub fn world_of_servers(edit rng: Rng) -> World {
+  var world = World { ..random_world(edit rng), lines: [] }
+  for edit script in world.tasks {
+    serving = Step.repeat(rng.between(1, 4), [spend(edit rng), :fork("worker", script, 0)])
+    script = [spend(edit rng), :call(rng.below(routine_count), [serving, spend(edit rng)])]
+  }
+
+  world.write()
+  world
+}
+
 pub fn random_plan(edit rng: Rng) -> Plan {
   limit = rng.below(50)
   Plan {
@@ -59,6 +71,33 @@ pub fn random_plan(edit rng: Rng) -> Plan {
     reverse_after: if rng.chance(0.4) { none } else { rng.between(0, limit) },
     slowest: rng.below(6),
   }
+}
+
+// A plan that kills some of a world's tasks, now and then after the patch has been given up.
+pub fn plan_with_kill(edit rng: Rng, world: World) -> Plan {
+  var known = List<Text>()
+  for index, script in world.tasks { add_names(edit known, "t{index}", script) }
+  var names = Set.of([known[rng.below(known.size)]])
+  for name in known {
+    if rng.chance(0.5) { names.add(name) }
+  }
+
+  plan = random_plan(edit rng)
+  after = rng.between(1, if rng.chance(0.5) { 6 } else { plan.limit + 5 })
+  Plan { ..plan, kill: Kill { names: Frozen.of(names), after } }
+}
+
+fn add_names(edit names: List<Text>, name: Str, list: [Step]) {
+  names.push_unique(name)
+  for step in list {
+    if step is :call(_, inner) | :repeat(_, inner) { add_names(edit names, name, inner) }
+    if step is :fork(child, inner, _) { add_names(edit names, "{name}/{child}", inner) }
+  }
+}
+
+// The plan that a test draws, when it runs once with a kill and once without.
+pub fn plan_for(edit rng: Rng, world: World, has_kill: Bool) -> Plan {
+  if has_kill { plan_with_kill(edit rng, world) } else { random_plan(edit rng) }
 }
 
 // A routine's own code only calls later routines, so it never recurses.
