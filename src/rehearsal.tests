@@ -402,3 +402,11 @@ test "the longest times that can be given don't overflow" {
   outcome = rehearse(program_of(graph + stuck + looping), plan)
   expect outcome.reversal?.end == 3 * most
 }
+
+test "the latest kill that can be given doesn't overflow" {
+  most = 1 << 60
+  kill = Kill { names: Frozen.of(Set.of(["a"])), after: most }
+  plan = Plan { patch_at: most, limit: most, nudge_every: most, kill }
+  looping = "task a\n call read\n  repeat forever\n   {each("sleep", "run")} {most}us"
+  expect patching(looping, plan).end == 2 * most
+}

@@ -97,3 +97,20 @@ expect_line '    poller in read: 500,000 starts'
 # A window on the 100,000 busy tasks.
 "$PROGRAM" wide --patch-at 24h250ms --window 2s --step 250ms > out
 expect_line '    86400.25s to 86402.25s: finishes in 1s at most'
+
+# A kill that names 10,000 of those tasks, most of which switch at once.
+names=$(awk 'BEGIN { for (i = 0; i < 100000; i += 10) print "--kill t" i }')
+"$PROGRAM" wide --patch-at 24h250ms $names --kill-after 100ms > out
+expect_line '    1,000 killed'
+
+# A kill near the end of the six million forks. It takes the server and its last ten children.
+"$PROGRAM" forks --kill server --kill server/session --kill-after 599s > out
+expect_line 'The patch finishes in 599s.'
+expect_line '5,990,000 forked on it'
+expect_line '       11 killed'
+
+# A kill at each of a million starts. Copying the 10,000 names for each would take many minutes.
+awk 'BEGIN { for (i = 0; i < 100000; i += 10) print "task t" i }' > idle
+"$PROGRAM" requests idle --patch-at 1h --window 999.9995s --step 1ms \
+  $names --kill server/request --kill-after 1.5ms > out
+expect_line '    3600s to 4599.999s: finishes in 1.5ms at most'
