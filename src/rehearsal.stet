@@ -10,9 +10,9 @@ part proofs/rehearsal
 
 import ./kernel { Kernel }
 import ./nudge { Nudger, Period }
-import ./program { Length, Micros, Program, Span, Version }
+import ./program { Length, Micros, Program, Span, Version, endless }
 import ./slowest { Departure, Latecomer, Slowest }
-import ./task { Task, Watch }
+import ./task { Pause, Task, Watch }
 
 // Which tasks may be killed, and how long after the patch starts. Every start of a window shares
 // the names.
@@ -20,6 +20,11 @@ pub data Kill { names: Frozen<Set<Text>>, after: Length }
 
 fn Kill.is_for(self, program: Program, task: Task) -> Bool {
   @names.has(program.scripts[task.script].name)
+}
+
+// The same for claims, which is written apart so that it checks it.
+spec fn Kill.has_name_of(self, program: Program, task: Task) -> Bool {
+  program.scripts.get(task.script) is some(script) and @names.has(script.name)
 }
 
 pub data Plan {
@@ -77,6 +82,16 @@ pub data Transition {
 
 // Whether a holdout would still be one after any wait. A longer wait lets a late kill come.
 pub fn Transition.is_stuck_on(self, program: Program, plan: Plan, holdout: Task) -> Bool {
+  spec is_kill_to_come = @target == :new
+    and plan.kill is some(order)
+    and order.after > @end - @start
+    and order.has_name_of(program, holdout)
+  claim result
+    == (holdout.is_trapped(plan.nudge_every is not none)
+      and if is_kill_to_come {
+        holdout.clock == endless and holdout.last_spend?.activity == :block
+      })
+
   if not holdout.is_trapped(plan.has_nudges()) { return false }
   kill = plan.kill else return true
   awaits_kill = @target == :new and @start + kill.after > @end and kill.is_for(program, holdout)
@@ -103,7 +118,7 @@ spec fn Transition.ends_with_last_step(self) -> Bool {
     and (@end == @start or any each in @all_tasks { each.last_step_on(leaving) == @end })
 }
 
-// Each task that's named is still in a replaced routine when time runs out, and any other that had
+// Each holdout is still in a replaced routine when time runs out, and any other that had
 // to move is counted as having switched, exited or been killed.
 spec fn Transition.names_its_holdouts(self) -> Bool {
   @tally.leaves(@holdouts.size) and every each in @holdouts { is_held(each, @target, @end) }
@@ -176,6 +191,16 @@ pub fn Unpatched.run_to(edit self, program: Program, until: Span) {
 pub fn Unpatched.rehearse(take self, program: Program, plan: Plan) -> Outcome {
   proved require plan.patch_at == @now
   claim result.carries_out(plan)
+
+  // Only a named task is killed, on time, and only if it's holding up the patch at that instant.
+  claim before Task.kill(victim, now) {
+    plan.kill is some(kill)
+      and kill.has_name_of(program, victim)
+      and now == plan.patch_at + kill.after
+      and kill.after <= (plan.reverse_after else plan.limit)
+      and victim.holds_up(:new)
+      and victim.is_waiting_at(now)
+  }
 
   var kernel = take @kernel
   forward = Phase {
@@ -265,6 +290,7 @@ fn transition(edit kernel: Kernel, program: Program, phase: Phase) -> Transition
   claim result.all_tasks == kernel.tasks + kernel.exited
   claim if result.is_released { result.ends_with_last_step() }
   claim kernel.horizon <= phase.deadline
+  claim before Task.kill(victim, now) { phase.may_kill(program, victim, now) }
 
   Phase { target, start, deadline, .. } = phase
   kernel.aim_at(target, start)
@@ -311,7 +337,7 @@ fn follow(
   edit record: Transition,
 ) {
   proved require eldest < kernel.tasks.size and kernel.tasks[eldest].last_step() <= phase.start
-  proved require kernel.tasks[eldest].holds_up(kernel.target)
+  proved require kernel.target == phase.target and kernel.tasks[eldest].holds_up(kernel.target)
   proved require is_settled_from(kernel, eldest + 1, phase.deadline)
   proved require record.tally.leaves(kernel.pending())
   claim record.tally.leaves(kernel.pending())
@@ -319,6 +345,7 @@ fn follow(
   claim keeps(old kernel, kernel, eldest, phase.deadline)
   claim record.target == old record.target and record.start == old record.start
   claim has_child_for_each_fork()
+  claim before Task.kill(victim, now) { phase.may_kill(program, victim, now) }
 
   nudger = Nudger.new(phase.start, phase.nudge_every)
   var family: List<Follower> = [
@@ -332,6 +359,7 @@ fn follow(
     }
 
     invariant every each in family { eldest <= each.index and can_go_on(kernel, each) }
+    invariant every each in family { is_short_of_kill(kernel.tasks[each.index], program, phase) }
     invariant record.tally.leaves(kernel.pending())
     invariant has_child_for_each_fork()
     invariant every at in eldest..kernel.tasks.size {
@@ -340,13 +368,8 @@ fn follow(
     }
 
     index = follower.index
-    var watch = Watch { ..follower.watch, kill_at: phase.kill_time(program, kernel.tasks[index]) }
-    var pause = kernel.run_pending(index, program, watch.kill_at else phase.deadline, edit watch)
-    if pause == :out_of_time and watch.kill_at is some(now) {
-      kernel.kill(index, now)
-      pause = kernel.run(index, program, phase.deadline)
-    }
-
+    var watch = follower.watch
+    pause = take_turn(edit kernel, program, index, phase, edit watch)
     prove is_settled_from(kernel, index + 1, phase.deadline)
     match pause {
       :forked(script) => {
@@ -377,6 +400,38 @@ fn follow(
       :out_of_time => record.tally.nudges += watch.nudger.woken
     }
   }
+}
+
+// Runs a pending task until its next pause, and kills it if the kill comes first.
+fn take_turn(
+  edit kernel: Kernel,
+  program: Program,
+  index: Size,
+  phase: Phase,
+  edit watch: Watch,
+) -> Pause {
+  proved require kernel.target == phase.target and can_go_on(kernel, Follower { index, watch })
+  proved require is_short_of_kill(kernel.tasks[index], program, phase)
+  claim keeps(old kernel, kernel, index, phase.deadline)
+  claim kernel.tasks.size == (old kernel).tasks.size and kernel.pending() == (old kernel).pending()
+  claim every at, each in kernel.tasks { at == index or identical(each, (old kernel).tasks[at]) }
+  claim has_paused(kernel.tasks[index], result, kernel.target, phase.deadline)
+  claim if result is :forked(_) {
+    can_go_on(kernel, Follower { index, watch })
+      and is_short_of_kill(kernel.tasks[index], program, phase)
+  }
+
+  claim Task.run.calls.count(call => call.result is :forked(_)) == Int(result is :forked(_))
+  claim before Task.kill(victim, now) { phase.may_kill(program, victim, now) }
+
+  watch.kill_at = phase.kill_time(program, kernel.tasks[index])
+  pause = kernel.run_pending(index, program, watch.kill_at else phase.deadline, edit watch)
+  if pause == :out_of_time and watch.kill_at is some(now) {
+    kernel.kill(index, now)
+    return kernel.run(index, program, phase.deadline)
+  }
+
+  pause
 }
 
 fn Transition.note_departure(edit self, leaver: Task, watch: Watch, departure: Departure) {

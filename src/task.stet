@@ -31,6 +31,18 @@ pub type Task {
     every outer in 0..inner { @loops[outer].depth <= @loops[inner].depth }
   }
 
+  // A killed task stays just where it was, in a replaced routine, and its block runs to its end.
+  claim if @is_killed { @loops.is_empty() and not @stack.is_safe() }
+  claim every method {
+    if old @is_killed {
+      @is_killed
+        and identical(@stack, old @stack)
+        and @next == old @next
+        and @last_spend == old @last_spend
+        and (@last_spend?.activity != :block or @clock == old @clock)
+    }
+  }
+
 // When a task last took a step on each version, or 0 if it never has. Dying counts as a step here.
 spec data LastSteps { on_old: Micros = 0, on_new: Micros = 0 }
 
@@ -50,6 +62,11 @@ pub spec fn Task.last_step(self) -> Micros { max(@last_steps.on_old, @last_steps
 
 pub spec fn Task.holds_up(self, target: Version?) -> Bool {
   target is not none and target != @stack.version and not @stack.is_safe()
+}
+
+// Whether it had been forked by this time, and has taken just the steps that were due by then.
+pub spec fn Task.is_waiting_at(self, time: Micros) -> Bool {
+  (@forked_at else 0) <= time and @last_step() <= time < @clock
 }
 
 // Whether a run that goes on from here can't get a nudge that's already in its past.
@@ -81,6 +98,7 @@ pub type Pause = out_of_time | safe | forked(ScriptId) | exited
 
 pub fn Task.new(program: Program, script: ScriptId) -> Task {
   claim result.stack.version == :old and result.script == script and result.clock == 0
+  claim not result.is_killed
 
   Task { script, stack: Stack.new(), next: program.scripts[script].entry }
 }
@@ -90,6 +108,7 @@ pub fn Task.child(self, program: Program, script: ScriptId) -> Task {
   proved require @last_step() == @clock
   claim result.stack.version == @stack.version and result.stack.frames == @stack.frames
   claim result.script == script and result.clock == @clock and result.forked_at == @clock
+  claim not result.is_killed
 
   Task {
     script,
@@ -110,7 +129,12 @@ pub fn Task.switch_to(edit self, target: Version) {
 
 // Kills a task that's partway through a run, sleep or block. It dies when it's next run.
 pub fn Task.kill(edit self, now: Micros) {
-  proved require @last_step() <= now < @clock
+  proved require @last_step() <= now < @clock and not @stack.is_safe()
+  claim @is_killed and identical(@stack, old @stack)
+  claim @clock == if (old @last_spend)?.activity == :block { old @clock } else { now }
+
+  // Only an endless block keeps a killed task for good.
+  claim every is_nudged: Bool { @is_trapped(is_nudged) == (old self).is_blocked_for_good() }
 
   @is_killed = true
   @loops.clear()
@@ -161,6 +185,12 @@ pub fn Task.run(
     result != :safe and watch.nudger.woken == old watch.nudger.woken
   }
 
+  // A killed task does nothing but die, when its time comes.
+  claim @is_killed == old @is_killed
+  claim if @is_killed {
+    @clock == old @clock and result == if @clock <= until { :exited } else { :out_of_time }
+  }
+
   // However long a trapped task runs, it doesn't become safe or exit, and it's still trapped.
   claim every is_nudged: Bool {
     if (old self).is_trapped(is_nudged)
@@ -179,7 +209,7 @@ pub fn Task.run(
   claim if result == :out_of_time {
     @clock > until
   } else {
-    @last_step_on(@stack.version) == @clock and @is_in_step_with(watch)
+    @last_step_on(@stack.version) == @clock and (@is_killed or @is_in_step_with(watch))
   }
 
   if @is_killed { return @die_by(until) }
@@ -273,7 +303,7 @@ inline fn Task.spend(
   is_pending: Bool,
   edit watch: Watch,
 ) {
-  proved require @last_step() <= min(due, watch.nudger.next)
+  proved require not @is_killed and @last_step() <= min(due, watch.nudger.next)
   proved require watch.nudger.next == endless or (is_pending and not @stack.is_safe())
 
   // Only an interruptible sleeper that's holding things up is woken, and none is kept late.
@@ -295,7 +325,7 @@ inline fn Task.spend(
 // If nothing disturbed this pass, the later ones that end by `horizon` are skipped in one jump.
 // That can't skip a chance to switch, since this pass had none.
 fn Task.end_pass(edit self, horizon: Micros) {
-  proved require @clock <= horizon
+  proved require not @is_killed and @clock <= horizon
   claim old @clock <= @clock <= horizon
 
   edit current = @loops.last() else panic("each `again` closes a `repeat`")

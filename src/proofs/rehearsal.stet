@@ -38,3 +38,34 @@ spec fn can_go_on(kernel: Kernel, follower: Follower) -> Bool {
     and task.holds_up(kernel.target)
     and task.is_in_step_with(follower.watch)
 }
+
+// Whether a task that the kill could take has yet to take a step after it.
+spec fn is_short_of_kill(task: Task, program: Program, phase: Phase) -> Bool {
+  if phase.kill is some(kill) and kill.has_name_of(program, task) {
+    time = phase.start + kill.after
+    (task.forked_at else 0) > time or time > phase.deadline or task.last_step() <= time
+  } else {
+    true
+  }
+}
+
+// Whether a pending task is as its pause says.
+spec fn has_paused(task: Task, pause: Pause, target: Version, deadline: Micros) -> Bool {
+  is_at_step = task.last_step_on(task.stack.version) == task.clock
+  task.stack.version != target and match pause {
+    :out_of_time => is_held(task, target, deadline)
+    :forked(_) => task.last_step() == task.clock
+    :safe => is_at_step and task.stack.is_safe()
+    :exited => is_at_step and task.has_exited
+  }
+}
+
+// The rule for a kill that `Unpatched.rehearse` claims, in the terms of one phase.
+spec fn Phase.may_kill(self, program: Program, victim: Task, now: Micros) -> Bool {
+  @kill is some(kill)
+    and kill.has_name_of(program, victim)
+    and now == @start + kill.after
+    and now <= @deadline
+    and victim.holds_up(@target)
+    and victim.is_waiting_at(now)
+}
