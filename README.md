@@ -40,6 +40,8 @@ The first of these finishes in 22 seconds, and the second is reversed:
 | `--limit TIME` | How long to wait for the patch, and then for its reversal | 10m |
 | `--nudge-every TIME` | How often to wake the sleepers that hold it up. 0s turns that off | 15s |
 | `--reverse-after TIME` | Reverse the patch if it hasn't finished in this time, which is at most the limit | never |
+| `--kill NAME` | Kill the tasks with this name if they hold up the patch. It may be repeated, and needs `--kill-after` | nobody |
+| `--kill-after TIME` | How long after the patch starts to kill them, which is at least 1us. It needs `--kill` | never |
 | `--slowest N` | How many of the last tasks to switch to list | 10 |
 
 It exits with 0 if the patch finishes, 1 if it or its reversal is held up, 2 for an error, and 3 if
@@ -85,6 +87,43 @@ window. There can be 1,000,000 at most. Each is rehearsed with all the other opt
 The earliest start wins a tie. The output ends with the worst start's usual report, and the exit
 code is that start's.
 
+## Killing an expendable task
+If a job may be killed when it delays a patch, see whether that would be enough. Here it doesn't
+hurry the backup, which is blocked:
+
+    $ ../out/rehearse kernel.txt tasks.txt read-fix.txt --patch-at 20s \
+        --kill cron/backup --kill card-gateway --kill-after 5s
+    The patch finishes in 32.000004s.
+
+    Patching, from 20s to 52.000004s
+            5 on the old code at the start
+            0 forked on it
+            2 switched at once
+            1 switched later
+            0 exited without switching
+            2 killed
+            0 still on the old code, so it's released
+
+      Last to leave the old code
+        cron/backup (forked at 20s): killed at 52.000004s
+            longest delay: blocked for 32s in rpc_wait (tasks.txt:30)
+        card-gateway: killed at 25s
+            longest delay: asleep for 5s in sk_wait_data (tasks.txt:16)
+    ...
+
+A name is as the report gives it, without a fork time. One that no `task` or `fork` line gives is an
+error.
+
+The kill comes once, and takes each task with one of the names that's still on the old code. A
+running or sleeping task dies at once. A blocked one dies when its block ends, and holds up the
+patch until then. Children aren't killed with their parent. `killed` counts those that died before
+the patch ended, and a patch that finishes thanks to a kill exits with 0.
+
+At one instant, the kill comes after a nudge and the steps that it sets off, and before a reversal or
+the limit. If `--kill-after` is longer than `--limit` or `--reverse-after`, nobody is killed, but
+the report doesn't say "never" of a task that the kill would have ended. A reversal has no kill of
+its own. In a window, the time counts from each start.
+
 ## Writing a scenario
 Sections can be in one file or several, in any order. Indent with spaces. `#` begins a comment.
 
@@ -127,20 +166,29 @@ files, following the scripts or wording the report.
   child starts with its parent's version and stack. That the task which forked is the one that's
   given as the parent is only tested.
 - The count for each version is the number of tasks on it, and a task is only dropped once it has
-  exited. Code is released only when its count is zero, and no task is on that version afterward.
-- The completion time is the last instant at which any task took a step on the code that's released,
-  or the start if that's later. That includes children and tasks that have exited. It's never past
-  the limit. When each step falls is only tested.
+  exited or died of the kill. Code is released only when its count is zero, and no task is on that
+  version afterward.
+- The completion time is the last instant at which any task took a step or died on the code that's
+  released, or the start if that's later. That includes children and tasks that have exited. It's
+  never past the limit. When each step falls is only tested.
 - A patch or a reversal finishes exactly when it has no holdouts. Every task that's left on the
   outgoing code is one, and each has been run to the limit and is still in a replaced routine. The
-  tasks at the start and those forked add up to those that switched, exited or held out.
+  tasks at the start and those forked add up to those that switched, exited, were killed or held
+  out.
 - A reversal is tried exactly when it was asked for and the old code hasn't been released.
 - A nudge only wakes an interruptible sleeper that is holding things up, and can only shorten its
   sleep. That each such sleeper gets every nudge, on time, is only tested.
+- Only a named task that's holding up the patch when the kill comes is killed. That's at the time
+  that was asked for, and never after the limit or in a reversal. That every such task is killed,
+  and is counted as killed and not as exited, is only tested.
+- A killed task takes no more steps, and doesn't switch. If it's blocked it dies just when its block
+  ends, and otherwise at the kill.
 - A task is judged trapped exactly when it's already in an endless wait or loop inside a replaced
   routine, and the report asks that with the rehearsal's own setting for nudges. However much longer
   a trapped task runs, it doesn't become safe or exit. That relies on the first check under "Checked
-  at run time". Turning this judgment into "never" is only tested.
+  at run time". Only an endless block counts as a trap for a task that has been killed, or for a
+  named one if the patch was given up before the kill. Turning this judgment into "never" is only
+  tested.
 - Of the tasks that are offered to the list of the last to leave, it keeps the latest, in order.
   Which tasks are offered is only tested.
 - A window rehearses each of its starts once, in order, with the same other settings, and all of the
@@ -168,6 +216,8 @@ doesn't.
 Windows are compared with the same model, run from boot for each start alone, on 2,000 random
 scenarios, and on about 100 more through the command. Another 4,000 starts have their whole reports
 compared, each from a kernel that was run on from an earlier start.
+
+All of those comparisons are made again with a random kill, on as many scenarios.
 
 The model's scenarios have four routines, and last well under a millisecond. Long times, large
 scenarios, several files and the refusal of bad input are tested by examples.

@@ -1018,6 +1018,26 @@ test "the demo does what README.md says" with scenarios {
     expect run_command("{read_fix} --patch-at 20s").stdout.starts_with("The patch finishes in 32.0")
     expect run_command("{read_fix} --patch-at 21s --limit 30s").exit_code == 1
 
+    kill = "--kill cron/backup --kill card-gateway --kill-after 5s"
+    expect run_command("{read_fix} --patch-at 20s {kill}").stdout.starts_with("""
+      The patch finishes in 32.000004s.
+
+      Patching, from 20s to 52.000004s
+              5 on the old code at the start
+              0 forked on it
+              2 switched at once
+              1 switched later
+              0 exited without switching
+              2 killed
+              0 still on the old code, so it's released
+
+        Last to leave the old code
+          cron/backup (forked at 20s): killed at 52.000004s
+              longest delay: blocked for 32s in rpc_wait (tasks.txt:30)
+          card-gateway: killed at 25s
+              longest delay: asleep for 5s in sk_wait_data (tasks.txt:16)
+      """)
+
     window = run_command("{read_fix} --window 1m --step 5s --limit 30s")
     expect window.exit_code == 1
     expect window.stdout.starts_with("""
