@@ -153,50 +153,58 @@ Sections can be in one file or several, in any order. Indent with spaces. `#` be
 Tasks don't wait for locks or for a processor, so a rehearsal is only as true as its scripts.
 
 ## What's proved
-These hold for a patch and for its reversal, in every rehearsal that runs to its end. They're about
-the compiled scenario and the results that the report is made from. They don't cover reading the
-files, following the scripts or wording the report.
+These hold for a patch and for its reversal, in every rehearsal that runs to its end.
 
+The proofs cover the simulated kernel, and not what goes into it or comes out. So these jobs are
+only tested, whichever rule depends on them:
+
+- Reading the files, and passing on the options, such as the limit and whom to kill.
+- Following the scripts: which step a task takes next, and when.
+- Printing the results, including the word "never", and the exit code when there's no window.
+
+### Switching
 - No task has old and new versions of patched routines on its stack together. Entering a replaced
-  routine picks the code for the task's own version. Running that code, or stepping over it if it
-  takes no time, is only tested.
+  routine picks the code for the task's own version. Running that code is only tested.
 - A task's mask says that it's safe exactly when no replaced routine is on its stack, and it never
-  switches otherwise.
+  switches otherwise. That it switches at its first chance is only tested.
 - The kernel boots with one task for each `task`, and makes one child for each fork that's taken. A
-  child starts with its parent's version and stack. That the task which forked is the one that's
-  given as the parent is only tested.
+  child starts with its parent's version and stack. That the right task is taken as its parent is
+  only tested.
 - The count for each version is the number of tasks on it, and a task is only dropped once it has
   exited or died of the kill. Code is released only when its count is zero, and no task is on that
   version afterward.
-- The completion time is the last instant at which any task took a step or died on the code that's
-  released, or the start if that's later. That includes children and tasks that have exited. It's
-  never past the limit. When each step falls is only tested.
+
+### The verdict
 - A patch or a reversal finishes exactly when it has no holdouts. Every task that's left on the
-  outgoing code is one, and each has been run to the limit and is still in a replaced routine. The
-  tasks at the start and those forked add up to those that switched, exited, were killed or held
-  out.
+  outgoing code is a holdout, and is still in a replaced routine when time runs out.
+- The completion time is the last instant at which any task, including a child, took a step or died
+  on the outgoing code, or the start if that's later. It's never past the time allowed.
+- The tasks at the start and those forked add up to those that switched, exited, were killed or held
+  out. That a task which left is in the right one of those counts is only tested.
 - A reversal is tried exactly when it was asked for and the old code hasn't been released.
+- A holdout is judged never to switch exactly when it's already in an endless wait or loop inside a
+  replaced routine. `sleep forever` isn't endless while nudges are on. Only `block forever` is
+  endless for a killed task, or for a named one if the patch's time ran out before the kill.
+- However much longer such a holdout ran, it wouldn't switch or exit. That relies on the first check
+  under "Checked at run time".
+- The list of the last to leave keeps the latest of the tasks that it's given, in order. That it's
+  given the right tasks, with the right times and delays, is only tested.
+
+### Nudges and the kill
 - A nudge only wakes an interruptible sleeper that is holding things up, and can only shorten its
   sleep. That each such sleeper gets every nudge, on time, is only tested.
-- Only a named task that's holding up the patch when the kill comes is killed. That's at the time
-  that was asked for, and never after the limit or in a reversal. That every such task is killed,
-  and is counted as killed and not as exited, is only tested.
+- Only a named task that's holding up the patch when the kill comes is killed. The kill comes on
+  time, and never after the limit or in a reversal. That it takes every such task is only tested.
 - A killed task takes no more steps, and doesn't switch. If it's blocked it dies just when its block
   ends, and otherwise at the kill.
-- A task is judged trapped exactly when it's already in an endless wait or loop inside a replaced
-  routine, and the report asks that with the rehearsal's own setting for nudges. However much longer
-  a trapped task runs, it doesn't become safe or exit. That relies on the first check under "Checked
-  at run time". Only an endless block counts as a trap for a task that has been killed, or for a
-  named one if the patch was given up before the kill. Turning this judgment into "never" is only
-  tested.
-- Of the tasks that are offered to the list of the last to leave, it keeps the latest, in order.
-  Which tasks are offered is only tested.
+
+### Windows
 - A window rehearses each of its starts once, in order, with the same other settings, and all of the
-  above holds for each. That a start gets the same results as it does alone is only tested, and so
-  is turning the options into those settings.
-- The start that's called worst is one of those, and none is worse, or as bad and earlier. A window
-  that prints its report exits with 0 exactly when the patch finished from every start. The
+  above holds for each. That a start gets the same results as it does alone is only tested.
+- The start that's called worst is one of those, and none is worse, or as bad and earlier. The
   stretches, the counts and the worst start's own report are only tested.
+- A window that prints its report exits with 0 exactly when the patch finished from every start. That
+  says nothing of the instants between them.
 
 ## Checked at run time
 The command stops with a panic, and gives no verdict, if one of these fails.
