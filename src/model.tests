@@ -36,6 +36,7 @@ pub data Summary {
   tally: Tally,
   latecomers: List<Process>,
   holdouts: List<Process>,
+  victims: List<Text>,  // The name of each task that the kill took, whatever became of it.
 }
 
 type Model {
@@ -45,6 +46,7 @@ type Model {
   target: Text? = none,
   tally: Tally = Tally {},
   latecomers: List<Process> = [],
+  victims: List<Text> = [],
 }
 
 fn Process.schedule(edit self, steps: [Step]) {
@@ -176,6 +178,7 @@ fn Model.kill(edit self, names: Set<Text>) {
   for edit process in @processes {
     if names.has(process.name) and process.version == "old" {
       process.is_killed = true
+      @victims.push(process.name)
       if process.doing != "block" { process.wakes_at = @now }
     }
   }
@@ -187,6 +190,7 @@ fn Model.transition(edit self, target: Str, limit: Int, nudge_every: Int?, kill:
   start = @now
   @target = target
   @latecomers.clear()
+  @victims.clear()
   for edit process in @processes {
     (process.nudges, process.spent, process.longest) = (0, 0, Wait {})
   }
@@ -215,6 +219,7 @@ fn Model.transition(edit self, target: Str, limit: Int, nudge_every: Int?, kill:
     tally: @tally,
     latecomers: @latecomers,
     holdouts,
+    victims: @victims,
   }
 }
 

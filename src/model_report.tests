@@ -86,6 +86,7 @@ fn holdouts(plan: Plan, summary: Summary) -> List<Entry> {
   for held in summary.holdouts {
     until: Text = if held.wakes_at is some(time) { "until {show(time)}" } else { "forever" }
     var text = "{name(held)}: {state(held.doing)} {until} (s:{held.line})"
+    if held.is_killed { text.add(", killed but not yet dead") }
     text.add(
       if held.is_trapped(plan.nudge_every is not none) { ", will never switch\n" } else { "\n" }
     )

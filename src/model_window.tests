@@ -68,6 +68,7 @@ pub fn expected_window_report(world: World, starts: [Start], printed: Str) -> Te
     if lines != "" { out.add("\nHolding up the {subject}\n{lines}") }
   }
 
+  if killed(starts) != "" { out.add("\nKilled\n{killed(starts)}") }
   out.add("\nWith --patch-at {show(worst.plan.patch_at)}\n")
   out + expected_report(world, worst.plan, worst.summaries, printed.trim_prefix(out))
 }
@@ -90,5 +91,16 @@ fn holding_up(starts: [Start], phase: Int) -> Text {
     .map(pair => (pair, held.count(each => each.has(pair))))
     .sorted_by(row => -row.1)
     .map(((pair, count)) => "    {pair.0} in {pair.1}: {count.with_noun("start")}\n")
+    .join("")
+}
+
+fn killed(starts: [Start]) -> Text {
+  victims = starts.map(start => start.summaries.flat_map(summary => summary.victims))
+  var names = victims.flat_map(each => each).sorted()
+  names.dedup()
+  names
+    .map(name => (name, victims.count(each => each.has(name))))
+    .sorted_by(row => -row.1)
+    .map(((name, count)) => "    {name}: {count.with_noun("start")}\n")
     .join("")
 }

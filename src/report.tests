@@ -127,6 +127,11 @@ test "a kernel that's run on from one start to the next gives each the model's w
   }
 }
 
+fn window_report(compiled: Program, plan: Plan, survey: Survey) -> Text {
+  worst = Plan { ..plan, patch_at: survey.worst.start }
+  render_survey(survey) + render(compiled, worst, rehearsal.rehearse(compiled, worst))
+}
+
 test "a window's report agrees with the model, which tries each start alone" {
   set_time_limit(120s)
   var seen = Map<Text, Int>()
@@ -138,17 +143,56 @@ test "a window's report agrees with the model, which tries each start alone" {
     span = Window { length: rng.below(25), step: rng.between(1, 6) }
     compiled = program_of(world.text())
     survey = window.survey(compiled, plan, span)
-    worst = Plan { ..plan, patch_at: survey.worst.start }
-    printed = render_survey(survey) + render(compiled, worst, rehearsal.rehearse(compiled, worst))
+    printed = window_report(compiled, plan, survey)
     starts = modeled_starts(world, plan, span.length, span.step)
     expect printed == expected_window_report(world, starts, printed)
 
-    if worst.patch_at > plan.patch_at { seen.increment(worst_of(starts).outcome) }
+    if survey.worst.start > plan.patch_at { seen.increment(worst_of(starts).outcome) }
     if survey.stretches.size > 2 { seen.increment("changeable") }
     if survey.holding_reversal.list().size > 1 { seen.increment("several hold up the reversal") }
   }
 
   expect seen.size == 6 and seen.all((_, count) => count >= 20)
+}
+
+// How many kills someone would find by reading a report.
+fn count_shown_kills(printed: Str) -> Int {
+  printed.lines().sum(line => {
+    number = line.words().first()?.to_int()
+    if line.ends_with(" killed") { return number else panic("a count starts its line") }
+    if line.contains("killed but not yet dead") { number else 1 } else { 0 }
+  })
+}
+
+test "no kill is hidden, in a window or in the report of any of its starts" {
+  set_time_limit(120s)
+  var seen = Map<Text, Int>()
+  for seed in 0..1000 {
+    var rng = random.new(seed)
+    world = world_of_servers(edit rng)
+    plan = plan_with_kill(edit rng, world)
+    span = Window { length: rng.below(25), step: rng.between(1, 6) }
+    compiled = program_of(world.text())
+    printed = window_report(compiled, plan, window.survey(compiled, plan, span))
+    starts = modeled_starts(world, plan, span.length, span.step)
+    expect printed == expected_window_report(world, starts, printed)
+
+    for start in starts {
+      victims = start.summaries[0].victims
+      alone = render(compiled, start.plan, rehearsal.rehearse(compiled, start.plan))
+      expect count_shown_kills(alone) == victims.size
+      expect victims.all(name => printed.contains("\n    {name}: "))
+
+      if not victims.is_empty() { seen.increment(start.outcome) }
+      if Set.of(victims).size < victims.size { seen.increment("namesakes") }
+      if victims.size > start.summaries[0].tally.killed { seen.increment("yet to die") }
+      if victims.any(name => not worst_of(starts).summaries[0].victims.has(name)) {
+        seen.increment("not at the worst start")
+      }
+    }
+  }
+
+  expect seen.size == 7 and seen.all((_, count) => count >= 20)
 }
 
 // Checks that the trapped tasks of the last transition are still holdouts with a longer limit.
