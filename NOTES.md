@@ -1,10 +1,7 @@
 # Notes
 
 ## Open questions
-- **Should a kill that comes too late still rule out "never"?** If `--kill-after` is longer than
-  `--limit` or `--reverse-after`, nobody is killed. But waiting longer would let the kill come, so by
-  rule 7 a named holdout in an endless run, sleep or loop gets "hasn't finished", and in a window
-  it's "held up" and not "stuck". A nudge that comes after the limit is treated in the same way.
+None.
 
 ## Rules that must always hold
 1. No task ever has old and new versions of patched routines on its stack together.
@@ -21,6 +18,8 @@
    if the patch finishes from every start.
 10. Only a named task that's holding up the patch when the kill comes is killed.
 11. A killed task takes no more steps, and a block is never cut short.
+12. No kill is hidden: each task that it takes is counted as killed or marked, and a window lists
+    every start's kills.
 
 ## Other rules
 ### Decided by the owner
@@ -38,6 +37,15 @@
   the limit, gets "hasn't finished". So "never" can be trusted, but its absence promises nothing.
 - **Children that one line forks at one instant are in no set order.**
 - **There's no cap on the steps that a rehearsal follows.**
+- **A kill that comes too late still rules out "never".** If `--kill-after` is longer than `--limit`
+  or `--reverse-after`, nobody is killed. But waiting longer would let the kill come, so by rule 7 a
+  named holdout in an endless run, sleep or loop gets "hasn't finished", and in a window it's "held
+  up" and not "stuck". A nudge that comes after the limit is treated in the same way.
+- **A window's report doesn't warn of the instants that weren't tried,** either between its steps or
+  after the last one.
+- **There's no warning if a time in a scenario is rounded down, or a file has been cut short.**
+- **An endless loop is refused if it would take no time on one of the versions,** and the error
+  doesn't say which.
 
 ### A rehearsal
 - At one instant, the tasks' steps come first, then a nudge and the steps that it sets off, then the
@@ -68,8 +76,8 @@
 - It takes a child that's forked at its own instant, and none that's forked later. If that child
   dies at once, it's counted as killed, and isn't listed.
 - A task that's killed while it's blocked is counted and listed as killed when its block ends, even
-  if its next step would have let it switch. If the block outlasts the patch, it's a holdout like any
-  other, and isn't counted as killed. A reversal doesn't save it.
+  if its next step would have let it switch. If the block outlasts the patch, it's a marked holdout,
+  and isn't counted as killed. A reversal doesn't save it.
 
 ### A window
 - A stretch is a run of neighboring starts with one outcome, as long as it can be. The longest that
@@ -78,4 +86,6 @@
   not. A task goes by its name and its outermost replaced routine, and each such pair counts once
   for a start, even if it stands for children of several `fork` lines. The most starts come first,
   then it goes by name and by routine, in byte order. "Holding up the reversal" is the same.
+- "Killed" lists the most starts first, and then goes by name in byte order. It's left out if it's
+  empty.
 - A late window costs about what it costs near boot, plus a late rehearsal or two.

@@ -117,12 +117,23 @@ error.
 The kill comes once, and takes each task with one of the names that's still on the old code. A
 running or sleeping task dies at once. A blocked one dies when its block ends, and holds up the
 patch until then. Children aren't killed with their parent. `killed` counts those that died before
-the patch ended, and a patch that finishes thanks to a kill exits with 0.
+the patch ended, and a patch that finishes thanks to a kill exits with 0. One that has yet to die is
+marked among the holdouts:
+
+    cron/backup (forked at 20s): blocked until 52.000004s (tasks.txt:30), killed but not yet dead
 
 At one instant, the kill comes after a nudge and the steps that it sets off, and before a reversal or
 the limit. If `--kill-after` is longer than `--limit` or `--reverse-after`, nobody is killed, but
 the report doesn't say "never" of a task that the kill would have ended. A reversal has no kill of
-its own. In a window, the time counts from each start.
+its own.
+
+In a window, the time counts from each start. The worst start may kill nobody, so a list above its
+report gives the number of starts at which the kill took a task of each name, whether or not it died
+in time, and whatever the outcome. With `--window 1m --step 5s`, the run above has:
+
+    Killed
+        card-gateway: 13 starts
+        cron/backup: 13 starts
 
 ## Writing a scenario
 Sections can be in one file or several, in any order. Indent with spaces. `#` begins a comment.

@@ -1240,6 +1240,12 @@ test "the demo does what README.md says" with scenarios {
               longest delay: asleep for 5s in sk_wait_data (tasks.txt:16)
       """)
 
+    expect run_command("{read_fix} --patch-at 20s {kill} --limit 30s").stdout.contains(
+      "(forked at 20s): blocked until 52.000004s (tasks.txt:30), killed but not yet dead\n"
+    )
+    expect run_command("{read_fix} --patch-at 20s {kill} --window 1m --step 5s").stdout
+      .contains("\nKilled\n    card-gateway: 13 starts\n    cron/backup: 13 starts\n\n")
+
     window = run_command("{read_fix} --window 1m --step 5s --limit 30s")
     expect window.exit_code == 1
     expect window.stdout.starts_with("""

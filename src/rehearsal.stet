@@ -10,7 +10,7 @@ part proofs/rehearsal
 
 import ./kernel { Kernel }
 import ./nudge { Nudger, Period }
-import ./program { Length, Micros, Program, Span, Version, endless }
+import ./program { Length, Micros, Program, ScriptId, Span, Version, endless }
 import ./slowest { Departure, Latecomer, Slowest }
 import ./task { Pause, Task, Watch }
 
@@ -77,6 +77,7 @@ pub data Transition {
   is_released: Bool = false,
   slowest: Slowest,
   holdouts: List<Task> = [],
+  victims: Set<ScriptId> = Set(),  // The scripts of the tasks that the kill took, dead yet or not.
   all_tasks: ProofOnly<List<Task>> = proof_only([]),  // Alive or not, since the kernel booted.
 }
 
@@ -370,6 +371,7 @@ fn follow(
     index = follower.index
     var watch = follower.watch
     pause = take_turn(edit kernel, program, index, phase, edit watch)
+    if kernel.tasks[index].is_killed { record.victims.add(kernel.tasks[index].script) }
     prove is_settled_from(kernel, index + 1, phase.deadline)
     match pause {
       :forked(script) => {

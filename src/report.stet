@@ -5,6 +5,7 @@ import ./program { Activity, Micros, Program, ScriptId, endless }
 import ./rehearsal { Outcome, Plan, Transition }
 import ./slowest { Latecomer }
 import ./task { Delay, Spend, Task }
+import ./victims { Victims }
 import ./window { Stretch, Survey }
 
 pub fn render(program: Program, plan: Plan, outcome: Outcome) -> Text {
@@ -45,6 +46,7 @@ pub fn render_survey(survey: Survey) -> Text {
 
   add_holders(edit out, "patch", survey.holding_patch)
   add_holders(edit out, "reversal", survey.holding_reversal)
+  add_victims(edit out, survey.killed)
   out.add("\nWith --patch-at {show(survey.worst.start)}\n")
   out
 }
@@ -59,6 +61,14 @@ fn add_holders(edit out: Text, subject: Str, holders: Holders) {
   if not listed.is_empty() { out.add("\nHolding up the {subject}\n") }
   for holder in listed {
     out.add("    {holder.name} in {holder.routine}: {holder.starts.with_noun("start")}\n")
+  }
+}
+
+fn add_victims(edit out: Text, victims: Victims) {
+  listed = victims.list()
+  if not listed.is_empty() { out.add("\nKilled\n") }
+  for victim in listed {
+    out.add("    {victim.name}: {victim.starts.with_noun("start")}\n")
   }
 }
 
@@ -152,6 +162,7 @@ fn describe_holdout(program: Program, holdout: Task, is_stuck: Bool) -> Text {
   var out = task_name(program, holdout.script, holdout.forked_at)
   out.add(": {doing(spend.activity)} {until}")
   out.add(" ({source_of(program, spend)})")
+  if holdout.is_killed { out.add(", killed but not yet dead") }
   out.add(if is_stuck { ", will never switch\n" } else { "\n" })
   for frame in reverse holdout.stack.frames {
     name = program.routines[frame.routine].name

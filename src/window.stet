@@ -7,6 +7,7 @@ import ./holders { Holders }
 import ./nudge { Period }
 import ./program { Micros, Program, Span }
 import ./rehearsal { Outcome, Plan, Unpatched }
+import ./victims { Victims }
 
 // It opens at the plan's `patch_at`.
 pub data Window { length: Span, step: Period }
@@ -61,6 +62,7 @@ pub data Survey {
   stretches: List<Stretch> = [],
   holding_patch: Holders = Holders.new(),
   holding_reversal: Holders = Holders.new(),
+  killed: Victims = Victims.new(),
 }
 
 pub fn survey(program: Program, plan: Plan, window: Window) -> Survey {
@@ -106,6 +108,7 @@ pub fn survey(program: Program, plan: Plan, window: Window) -> Survey {
     if trial.is_worse_than(found.worst) { found.worst = trial }
     add_to_stretch(edit found.stretches, trial, outcome.patch.end - outcome.patch.start)
     found.holding_patch.add_start(program, outcome.patch.holdouts)
+    found.killed.add_start(program, outcome.patch.victims)
     if outcome.reversal is some(reversal) {
       found.holding_reversal.add_start(program, reversal.holdouts)
     }

@@ -1,5 +1,5 @@
 import ./helpers { program_of }
-import ./rehearsal { Plan }
+import ./rehearsal { Kill, Plan }
 
 // Surveys a patch of `read`, from each microsecond of a window.
 fn surveying(tasks: Str, length: Span, plan: Plan = Plan { limit: 10 }) -> Survey {
@@ -73,4 +73,14 @@ test "the longest times that can be given don't overflow in a window" {
   compiled = program_of("routine read\nreplace read\n" + tasks)
   expect survey(compiled, plan, Window { length: most, step: most }).stretches
     == [Stretch { ending: :reversed, first: most, last: 2 * most, starts: 2, longest_patch: most }]
+}
+
+test "the killed go by their starts and then by name, and a name of several lines counts once" {
+  workers = "task a\n" + " fork w\n  call read\n   run 4us\n".repeat(2)
+  tasks = ["b", "a-b", "B"].map(name => reading(name, 1, 5)).join("") + reading("z", 1, 9) + workers
+  named: List<Text> = ["a", "a/w", "b", "a-b", "B", "z"]
+  names = Frozen.of(Set.of(named))
+  found = surveying(tasks, 9, Plan { limit: 10, kill: Kill { names, after: 1 } })
+  expect found.killed.list().map(each => "{each.name} {each.starts}")
+    == ["z 7", "B 3", "a-b 3", "a/w 3", "b 3"]
 }
