@@ -211,6 +211,16 @@ test "bad input exits with 2, and gives no verdict" with scenarios {
   })
 }
 
+test "a misspelled patch is refused, even if it calls the same misspelling" with scenarios {
+  with_tool(() => {
+    write_file(
+      "s.txt",
+      "routine read\nreplace raed calls raed\ntask mount\n  call read\n    block forever\n",
+    )
+    expect run_command("s.txt") == refusal("s.txt:2: raed isn't in the call graph")
+  })
+}
+
 test "a file whose lines end in CR alone isn't taken for one long comment" with scenarios {
   with_tool(() => {
     write_file("more", "# The night shift\rtask stuck\r call vfs_read\r  block forever\r")
