@@ -80,6 +80,35 @@ test "every call has to follow the call graph" {
     == "s:6: the call graph has no call from a to b"
 }
 
+test "a patch is accepted exactly when a `routine` line names each routine that it replaces" {
+  var accepted = 0, refused = 0
+  for seed in 0..2000 {
+    var rng = random.new(seed)
+    var headings = List<List<Text>>()
+    for keyword in ["routine", "replace"] {
+      for id in 0..5 {
+        if rng.chance(0.6) { continue }
+        var words: List<Text> = [keyword, "r{id}"]
+        if rng.chance(0.7) { words += ["calls", "r{rng.below(6)}", "r{rng.below(6)}"] }
+        headings.push(words)
+      }
+    }
+
+    rng.shuffle(edit headings)
+    graph = headings.filter(words => words[0] == "routine").flat_map(words => words)
+    mistake = mistake_in(headings.map(words => words.join(" ")).join("\n"))
+    if headings.find_where(words => not graph.has(words[1])) is some(at) {
+      expect mistake == "s:{at + 1}: {headings[at][1]} isn't in the call graph"
+      refused += 1
+    } else {
+      expect mistake == "no mistake"
+      accepted += 1
+    }
+  }
+
+  expect accepted >= 200 and refused >= 200
+}
+
 test "the graph holds in a replacement and in a loop too" {
   expect mistake_in("routine a\nroutine b\nreplace a\n call b")
     == "s:4: the call graph has no call from a to b"
