@@ -151,6 +151,9 @@ Sections can be in one file or several, in any order. Indent with spaces. `#` be
           call nfs_read
             block 2s
 
+A replaced routine has to be named on a `routine` line, as the routine or after `calls`. Its
+replacement may call new helpers.
+
 | Step | What it does |
 |-|-|
 | `call NAME` | Enters a routine, runs its own code and then the steps under this one, and returns. From inside a routine, the call has to be in the graph. |

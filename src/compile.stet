@@ -2,8 +2,8 @@
 import time
 import ./progress
 import ./program {
-  Activity, Address, Bit, Instruction, Length, Passes, Place, Program, Replacement, Routine,
-  RoutineId, Script, ScriptId, endless,
+  Activity, Address, Bit, Instruction, Length, Mistake, Passes, Place, Program, Replacement,
+  Routine, RoutineId, Script, ScriptId, endless,
 }
 
 pub data Source { name: Text, text: Text }
@@ -28,6 +28,7 @@ type Caller = outside | inside(RoutineId) | inside_replacement(RoutineId)
 type Compiler {
   program: Program,
   ids: Map<Text, RoutineId> = Map(),
+  replaceable: Set<RoutineId> = Set(),  // Those that a `routine` line names.
   edges: Set<(RoutineId, RoutineId)> = Set(),
   added_edges: Set<(RoutineId, RoutineId)> = Set(),  // Those that only a replacement has.
   defined: Set<RoutineId> = Set(),
@@ -91,9 +92,12 @@ fn Compiler.read_edges(edit self, line: Line) {
 
   // A replacement may bring new helpers, but what it replaces has to be in the graph already.
   caller: RoutineId? = if keyword == "routine" { @declare(name) } else { none }
+  if caller is some(id) { @replaceable.add(id) }
   for at in 3..line.words.size {
     callee = @declare(line.words[at])
-    if caller is some(id) { @edges.add((id, callee)) }
+    id = caller else continue
+    @edges.add((id, callee))
+    @replaceable.add(callee)
   }
 }
 
@@ -106,7 +110,11 @@ fn Compiler.declare(edit self, name: Str) -> RoutineId {
 }
 
 fn Compiler.find(self, name: Str, place: Place) -> RoutineId {
-  @ids.get(name) else fail @program.mistake(place, "{name} isn't in the call graph")
+  @ids.get(name) else fail @not_in_graph(name, place)
+}
+
+fn Compiler.not_in_graph(self, name: Str, place: Place) -> Mistake {
+  @program.mistake(place, "{name} isn't in the call graph")
 }
 
 fn Compiler.read_code(edit self, line: Line) {
@@ -139,6 +147,7 @@ fn Compiler.read_heading(edit self, line: Line) {
     }
     ["replace", name, ..] => {
       id = @find(name, place)
+      if not @replaceable.has(id) { fail @not_in_graph(name, place) }
       if @program.routines[id].replacement is not none {
         fail @program.mistake(place, "{name} is already replaced")
       }
