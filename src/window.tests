@@ -1,5 +1,7 @@
+import random
 import ./helpers { program_of }
 import ./rehearsal { Kill, Plan }
+import ./worlds { plan_for, random_world, with_crowds, world_of_servers }
 
 // Surveys a patch of `read`, from each microsecond of a window.
 fn surveying(tasks: Str, length: Span, plan: Plan = Plan { limit: 10 }) -> Survey {
@@ -83,4 +85,25 @@ test "the killed go by their starts and then by name, and a name of several line
   found = surveying(tasks, 9, Plan { limit: 10, kill: Kill { names, after: 1 } })
   expect found.killed.list().map(each => "{each.name} {each.starts}")
     == ["z 7", "B 3", "a-b 3", "a/w 3", "b 3"]
+}
+
+test "tasks that spend no time in a replaced routine change nothing in a window, and cost nothing" {
+  var rng = random.new(each(0..1000))
+  world = if rng.chance(0.25) { world_of_servers(edit rng) } else { random_world(edit rng) }
+  plan = plan_for(edit rng, world, each(false, true))
+  span = Window { length: rng.below(25), step: rng.between(1, 6) }
+  expect survey(program_of(with_crowds(edit rng, world).text()), plan, span)
+    == survey(program_of(world.text()), plan, span)
+}
+
+// Taking each of these tasks through each start would run far past the test's limit.
+test "idle tasks that have built up cost nothing at each start, whatever they did before" {
+  past = each("", "call read\n    run 1us", "fork helper\n    call read\n     run 1us")
+  idling =
+    each("block forever", "repeat forever\n    sleep 1ms", "call hang\n   call read\n    run 1us")
+  tasks = "routine hang\n repeat forever\n  block 1ms\n"
+    + "task monitor\n repeat 50000\n  run 1us\n  fork probe\n   {past}\n   {idling}\n"
+    + "task stuck\n call read\n  block forever"
+  found = surveying(tasks, 50_000, Plan { patch_at: 60_000, limit: 10, reverse_after: 10 })
+  expect outline(found) == ["60000-110000 reversed"]
 }

@@ -62,6 +62,48 @@ pub fn world_of_servers(edit rng: Rng) -> World {
   world
 }
 
+// Adds more children than could ever be followed, all over a world's scripts. None of them spends
+// any time in a replaced routine, and forking them takes no time.
+pub fn with_crowds(edit rng: Rng, world: World) -> World {
+  var crowded = World { ..world, lines: [] }
+  for edit script in crowded.tasks {
+    script = among_crowds(edit rng, world, script) + [crowd(edit rng, world)]
+  }
+
+  crowded.tasks.push([crowd(edit rng, world)])
+  crowded.write()
+  crowded
+}
+
+fn among_crowds(edit rng: Rng, world: World, list: [Step]) -> List<Step> {
+  var mixed = list.map(step => match step {
+    :call(id, inner) => Step.call(id, among_crowds(edit rng, world, inner))
+    :repeat(count, inner) => Step.repeat(count, among_crowds(edit rng, world, inner))
+    :fork(name, inner, _) => Step.fork(name, among_crowds(edit rng, world, inner), 0)
+    :spend(_, _, _) | :unwind => step
+  })
+
+  if rng.chance(0.3) { mixed.insert(rng.between(0, mixed.size), crowd(edit rng, world)) }
+  mixed
+}
+
+fn crowd(edit rng: Rng, world: World) -> Step {
+  var life = steps(edit rng, 2, 0, true)
+  if not is_clear_of_patch(world, life) {
+    life.insert(0, if rng.chance(0.5) { endless_loop(edit rng, []) } else { :spend("sleep", none, 0) })
+  }
+
+  :repeat(1 << 50, [:fork("crowd", [Step.unwind] + life, 0)])
+}
+
+fn is_clear_of_patch(world: World, list: [Step]) -> Bool {
+  list.all(step => match step {
+    :call(id, inner) => not world.new_code.has(id) and is_clear_of_patch(world, world.old_code[id] + inner)
+    :repeat(_, inner) | :fork(_, inner, _) => is_clear_of_patch(world, inner)
+    :spend(_, _, _) | :unwind => true
+  })
+}
+
 pub fn random_plan(edit rng: Rng) -> Plan {
   limit = rng.below(50)
   Plan {
