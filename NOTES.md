@@ -88,4 +88,6 @@ None.
   then it goes by name and by routine, in byte order. "Holding up the reversal" is the same.
 - "Killed" lists the most starts first, and then goes by name in byte order. It's left out if it's
   empty.
-- A late window costs about what it costs near boot, plus a late rehearsal or two.
+- A late window costs about what it costs near boot, plus a late rehearsal or two. The only tasks
+  that may cost time at each start are those that are in a replaced routine, or have yet to enter
+  one or to fork a child that does.

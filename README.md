@@ -214,11 +214,12 @@ only tested, whichever rule depends on them:
 
 ### Windows
 - A window rehearses each of its starts once, in order, with the same other settings, and all of the
-  above holds for each. That a start gets the same results as it does alone is only tested.
+  above holds for each. Those rehearsals leave out the tasks that can't hold anything up. Choosing
+  them is only tested, as is that a start gets the same results as it does alone.
 - The start that's called worst is one of those, and none is worse, or as bad and earlier. The
   stretches, the counts and the worst start's own report are only tested.
-- A window that prints its report exits with 0 exactly when the patch finished from every start. That
-  says nothing of the instants between them.
+- A window that prints its report exits with 0 exactly when the patch finished in every one of those
+  rehearsals. That says nothing of the instants between the starts.
 
 ## Checked at run time
 The command stops with a panic, and gives no verdict, if one of these fails.
@@ -257,7 +258,13 @@ Each fork and each nudge is followed singly, and so is each call that takes time
 skipped passes. A scenario with billions of those takes minutes or more. Each living task needs
 100 bytes or more, and nothing limits how many a scenario forks.
 
-A window runs one unpatched kernel on from start to start, and rehearses a copy at each. So the time
-before the window is simulated twice in all, the second time for the worst start's report. A million
-starts of the demo's read fix take half a second. Each start takes time for every task that's alive
-by then, or about 20ms for 100,000. Memory doesn't grow with the starts, beyond the lines printed.
+A window runs one unpatched kernel on from start to start, and rehearses a copy at each. That kernel
+leaves out the tasks that will spend no more time in a replaced routine, and won't fork one that
+does. Those are only followed once, from boot, for the counts in the worst start's report. So a late
+window costs about what it costs near boot, plus a late rehearsal or two. A million starts of the
+demo's read fix take half a second. Memory doesn't grow with the starts, beyond the lines printed.
+
+A window is still slow if many tasks are in a replaced routine, or have yet to enter one or to fork a
+child that does. Each start takes time for every such task that's alive by then, or about 20ms for
+100,000. It also follows such forks again: those of the tasks that hold it up, and all of them until
+the reversal if there is one.

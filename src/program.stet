@@ -48,6 +48,7 @@ pub type Instruction =
   | repeat(Passes?)          // Starts a loop, which is endless if it has no count.
   | again                    // Ends a pass of the innermost loop.
   | fork(ScriptId, Address)  // Starts a child. The parent goes on at the address, past its code.
+  | jump(Address)            // Takes the place of a fork that has been left out.
   | unwind                   // Pops all the frames that a child inherited.
   | exit
 
@@ -119,6 +120,6 @@ pub fn Program.each_instruction<E>(self, entry: Address, visit: fn(Address, Inst
   var address = entry
   while @code[address] is not :resume | :exit {
     visit(address, @code[address])
-    address = if @code[address] is :fork(_, after) { after } else { address + 1 }
+    address = if @code[address] is :fork(_, after) | :jump(after) { after } else { address + 1 }
   }
 }

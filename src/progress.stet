@@ -47,7 +47,7 @@ fn check_loops(program: Program, entry: Address, version: Version) -> Bool {
           )
         }
       }
-      :resume | :leave | :fork(_, _) | :unwind | :exit => {}
+      :resume | :leave | :fork(_, _) | :jump(_) | :unwind | :exit => {}
     }
   })
 

@@ -264,6 +264,7 @@ pub fn Task.run(
         @next = after
         return :forked(script)
       }
+      :jump(to) => @next = to
       :unwind => {
         @check_loops_end(0)
         @stack.unwind()

@@ -2,6 +2,7 @@
 //
 // One unpatched kernel is run on from start to start, so the time before the window is only
 // simulated once. No start's outcome is kept, as there may be a million of them.
+import ./bystanders
 import ./ending { Ending }
 import ./holders { Holders }
 import ./nudge { Period }
@@ -90,7 +91,8 @@ pub fn survey(program: Program, plan: Plan, window: Window) -> Survey {
 
   // No start can go better than this, so it only stays the worst if the first one went just so.
   var found = Survey { worst: Trial { start: plan.patch_at, ending: :finishes, severity: 0 } }
-  var unpatched = Unpatched.boot(program, plan.patch_at)
+  trimmed = bystanders.leave_out(program)
+  var unpatched = Unpatched.boot(trimmed, plan.patch_at)
   for index in 0..window.count_starts() {
     invariant Unpatched.rehearse.calls.size == index
     invariant if index == 0 {
@@ -102,8 +104,8 @@ pub fn survey(program: Program, plan: Plan, window: Window) -> Survey {
     }
 
     attempt = Plan { ..plan, patch_at: plan.patch_at + index * window.step }
-    unpatched.run_to(program, attempt.patch_at)
-    outcome = (copy unpatched).rehearse(program, attempt)
+    unpatched.run_to(trimmed, attempt.patch_at)
+    outcome = (copy unpatched).rehearse(trimmed, attempt)
     trial = Trial.of(program, attempt, outcome)
     if trial.is_worse_than(found.worst) { found.worst = trial }
     add_to_stretch(edit found.stretches, trial, outcome.patch.end - outcome.patch.start)

@@ -83,14 +83,20 @@ fn among_crowds(edit rng: Rng, world: World, list: [Step]) -> List<Step> {
     :spend(_, _, _) | :unwind => step
   })
 
-  if rng.chance(0.3) { mixed.insert(rng.between(0, mixed.size), crowd(edit rng, world)) }
+  if rng.chance(0.3) {
+    mixed.insert(rng.between(0, mixed.size), crowd(edit rng, world))
+  }
+
   mixed
 }
 
 fn crowd(edit rng: Rng, world: World) -> Step {
   var life = steps(edit rng, 2, 0, true)
   if not is_clear_of_patch(world, life) {
-    life.insert(0, if rng.chance(0.5) { endless_loop(edit rng, []) } else { :spend("sleep", none, 0) })
+    life.insert(
+      0,
+      if rng.chance(0.5) { endless_loop(edit rng, []) } else { :spend("sleep", none, 0) },
+    )
   }
 
   :repeat(1 << 50, [:fork("crowd", [Step.unwind] + life, 0)])
@@ -98,7 +104,8 @@ fn crowd(edit rng: Rng, world: World) -> Step {
 
 fn is_clear_of_patch(world: World, list: [Step]) -> Bool {
   list.all(step => match step {
-    :call(id, inner) => not world.new_code.has(id) and is_clear_of_patch(world, world.old_code[id] + inner)
+    :call(id, inner) =>
+      not world.new_code.has(id) and is_clear_of_patch(world, world.old_code[id] + inner)
     :repeat(_, inner) | :fork(_, inner, _) => is_clear_of_patch(world, inner)
     :spend(_, _, _) | :unwind => true
   })
