@@ -260,9 +260,10 @@ skipped passes. A scenario with billions of those takes minutes or more. Each li
 
 A window runs one unpatched kernel on from start to start, and rehearses a copy at each. That kernel
 leaves out the tasks that will spend no more time in a replaced routine, and won't fork one that
-does. Those are only followed once, from boot, for the counts in the worst start's report. So a late
-window costs about what it costs near boot, plus a late rehearsal or two. A million starts of the
-demo's read fix take half a second. Memory doesn't grow with the starts, beyond the lines printed.
+does. It also leaves out those that wait outside one until the last start and its reversal have
+begun. They only matter to the counts in the worst start's report, which is rehearsed from boot. So a
+late window costs about what it costs near boot, plus a late rehearsal or two. A million starts of
+the demo's read fix take half a second. Memory doesn't grow with the starts, beyond the lines printed.
 
 A window is still slow if many tasks are in a replaced routine, or have yet to enter one or to fork a
 child that does. Each start takes time for every such task that's alive by then, or about 20ms for

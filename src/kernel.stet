@@ -56,6 +56,23 @@ pub fn Kernel.boot(program: Program) -> Kernel {
   Kernel { old_users: tasks.size, tasks }
 }
 
+// A smaller kernel with just some of these tasks, for a rehearsal that the others can't affect.
+pub fn Kernel.with_only(self, now: Micros, is_kept: pure fn(Task) -> Bool) -> Kernel {
+  proved require @horizon <= now
+  claim result.released is none and result.horizon == @horizon
+  claim result.tasks == @tasks.filter(is_kept)
+
+  tasks = @tasks.filter(is_kept)
+  Kernel {
+    old_users: tasks.count(each => each.stack.version == :old),
+    new_users: tasks.count(each => each.stack.version == :new),
+    tasks,
+    aimed_at: now,
+    vacated_at: now,
+    horizon: @horizon,
+  }
+}
+
 pub fn Kernel.aim_at(edit self, target: Version, now: Micros) {
   proved require @released is none and @horizon <= now
   claim @target == target and @aimed_at == now and @released is none

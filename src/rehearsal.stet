@@ -189,6 +189,16 @@ pub fn Unpatched.run_to(edit self, program: Program, until: Span) {
   @now = until
 }
 
+// Leaves out the tasks that will stay outside the replaced routines until after `last`, as they
+// take no step by then. They'd switch at once in any patch or reversal that has started by that
+// time.
+pub fn Unpatched.leave_out_idle(edit self, last: Micros) {
+  claim @now == old @now
+
+  if not @kernel.tasks.any(task => task.is_idle_through(last)) { return }
+  @kernel = @kernel.with_only(@now, task => not task.is_idle_through(last))
+}
+
 pub fn Unpatched.rehearse(take self, program: Program, plan: Plan) -> Outcome {
   proved require plan.patch_at == @now
   claim result.carries_out(plan)

@@ -151,6 +151,8 @@ pub fn Task.is_trapped(self, is_nudged: Bool) -> Bool {
     or @loops.any(each => each.passes_left is none and each.depth > outermost)
 }
 
+pub fn Task.is_idle_through(self, time: Micros) -> Bool { @stack.is_safe() and @clock > time }
+
 // The one trap that a kill doesn't end.
 pub fn Task.is_blocked_for_good(self) -> Bool {
   @clock == endless and @last_spend?.activity == :block

@@ -92,6 +92,7 @@ pub fn survey(program: Program, plan: Plan, window: Window) -> Survey {
   // No start can go better than this, so it only stays the worst if the first one went just so.
   var found = Survey { worst: Trial { start: plan.patch_at, ending: :finishes, severity: 0 } }
   trimmed = bystanders.leave_out(program)
+  last_transition = plan.patch_at + window.length + (plan.reverse_after else 0)
   var unpatched = Unpatched.boot(trimmed, plan.patch_at)
   for index in 0..window.count_starts() {
     invariant Unpatched.rehearse.calls.size == index
@@ -105,6 +106,7 @@ pub fn survey(program: Program, plan: Plan, window: Window) -> Survey {
 
     attempt = Plan { ..plan, patch_at: plan.patch_at + index * window.step }
     unpatched.run_to(trimmed, attempt.patch_at)
+    unpatched.leave_out_idle(last_transition)
     outcome = (copy unpatched).rehearse(trimmed, attempt)
     trial = Trial.of(program, attempt, outcome)
     if trial.is_worse_than(found.worst) { found.worst = trial }
