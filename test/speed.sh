@@ -177,3 +177,16 @@ Patching, from 15552000s to 15552032.000004s
     ledger: switched at 15552000.000012s
         longest delay: blocked for 12us in io_schedule (tasks.txt:8)
 END
+
+# The same server with no window. Its requests live for an hour, so following them takes gigabytes.
+sed 's/block 10m/block 1h/; s/run 1ms/sleep 1h/' mount.txt > slow-mount.txt
+"$PROGRAM" slow-mount.txt --limit 1h > report
+grep -qx 'The patch finishes in 3600s.' report
+expect_report 0 slow-mount.txt --limit 2h < report
+
+# Here it would take minutes, even if a reversal is asked for and isn't needed.
+sed 's/block 10m/block 100h/' mount.txt > slower-mount.txt
+"$PROGRAM" slower-mount.txt --limit 100h > report
+expect_report 0 slower-mount.txt --limit 200h < report
+sed "1a There's no reversal after 720000s, as the old code has been released by then." report |
+  expect_report 0 slower-mount.txt --limit 200h --reverse-after 200h
