@@ -163,9 +163,13 @@ test "a patch or a reversal that finishes early takes the same work, however lon
       advance(edit kernel, compiled, start)
       before = kernel
       phase = Phase { target, start, deadline: start + limit, nudge_every, slowest }
-      if not transition(edit kernel, compiled, phase).is_released { continue }
-      expect clocks_after(before, compiled, phase, 200)
-        == clocks_after(before, compiled, phase, 250)
+      moved = transition(edit kernel, compiled, phase)
+      if not moved.is_released { continue }
+      for longer in [200, 250] {
+        expect clocks_after(before, compiled, phase, longer)
+          == clocks_after(before, compiled, phase, moved.end - start)
+      }
+
       finished.increment(target)
       break
     }

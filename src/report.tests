@@ -195,6 +195,39 @@ test "no kill is hidden, in a window or in the report of any of its starts" {
   expect seen.size == 7 and seen.all((_, count) => count >= 20)
 }
 
+// A task that enters `gate` at one time, and at another forks a server that unwinds. The server's
+// own steps can be added after it.
+fn starting_server(enters_at: Int, forks_at: Int) -> Text {
+  before: Text = if enters_at == 0 { "" } else { " run {enters_at}us\n" }
+  "\nroutine gate\nreplace gate\ntask init\n{before} call gate\n  block {forks_at - enters_at}us\n"
+    + "  fork server\n   unwind\n"
+}
+
+test "what a task does once it has switched costs nothing, unless a reversal follows" {
+  var rng = random.new(each(0..1000))
+  world = random_world(edit rng)
+  plan = plan_for(edit rng, world, rng.chance(0.5))
+
+  // The server is forked on the old code during the patch, or on the new during any reversal.
+  is_in_patch = each(true, false)
+  delay = rng.between(1, 10)
+  quiet = world.text()
+    + if is_in_patch {
+      starting_server(0, plan.patch_at + delay)
+    } else {
+      starting_server(plan.patch_at + 1, plan.patch_at + 1 + (plan.reverse_after else 0) + delay)
+    }
+
+  outcome = rehearsal.rehearse(program_of(quiet), plan)
+  if is_in_patch and outcome.reversal is not none { return }
+
+  request = ["", "     call gate\n"][rng.below(2)]
+  busy =
+    program_of("{quiet}   run {rng.between(1, 5)}us\n   repeat {1 << 50}\n    fork c\n{request}")
+  expect render(busy, plan, rehearsal.rehearse(busy, plan))
+    == render(program_of(quiet), plan, outcome)
+}
+
 // Checks that the trapped tasks of the last transition are still holdouts with a longer limit.
 // Returns how many there were.
 fn check_trapped(world: World, plan: Plan) -> Int {
