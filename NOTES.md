@@ -68,6 +68,8 @@ None.
 - Lines end with LF or CR LF. A comment that goes on past any other line break, such as a lone CR, is
   an error, so it can't hide the lines after it.
 - A report shows a control character in a file's name as U+FFFD.
+- A longer limit adds no work to a patch that finishes early. Tasks that have switched only cost time
+  if the patch is reversed.
 - Times in a report are from boot, apart from the lengths in the verdict and of a delay. A time in a
   scenario is rounded down to the microsecond, and has to be at least 1us.
 

@@ -184,9 +184,9 @@ only tested, whichever rule depends on them:
 - The kernel boots with one task for each `task`, and makes one child for each fork that's taken. A
   child starts with its parent's version and stack. That the right task is taken as its parent is
   only tested.
-- The count for each version is the number of tasks on it, and a task is only dropped once it has
-  exited or died of the kill. Code is released only when its count is zero, and no task is on that
-  version afterward.
+- The count for the outgoing version is the number of tasks on it. A task is only dropped once it
+  has exited or died of the kill, and only set aside once it has switched for good. Code is released
+  only when its count is zero, and no task is on that version afterward.
 
 ### The verdict
 - A patch or a reversal finishes exactly when it has no holdouts. Every task that's left on the
@@ -226,6 +226,7 @@ The command stops with a panic, and gives no verdict, if one of these fails.
 
 - No task leaves a loop by returning, unwinding or exiting.
 - Each return has a call, and only a task that has yet to move is switched.
+- No reversal starts after a task has been set aside.
 - Arithmetic doesn't overflow, and indexes are in range.
 
 ## What's only tested
@@ -245,8 +246,13 @@ All of those comparisons are made again with a random kill, on as many scenarios
 The model's scenarios have four routines, and last well under a millisecond. Long times, large
 scenarios, several files and the refusal of bad input are tested by examples.
 
-Random scenarios also test that a longer limit adds no work to a patch that finishes early, that
-code which takes no time isn't followed, and that no line is lost to a comment or a line ending.
+Random scenarios also test that:
+
+- Each kill is counted or marked in a report, and listed in a window.
+- A longer limit adds no work to a patch that finishes early.
+- The tasks that a window leaves out change nothing in it, and cost no time at its starts.
+- Code which takes no time isn't followed.
+- No line is lost to a comment or a line ending, and only a routine of the graph can be replaced.
 
 ## Speed
 The safety check compares one 64-bit mask with zero, a loop's identical passes are skipped in one
@@ -257,6 +263,11 @@ second.
 Each fork and each nudge is followed singly, and so is each call that takes time, outside a loop's
 skipped passes. A scenario with billions of those takes minutes or more. Each living task needs
 100 bytes or more, and nothing limits how many a scenario forks.
+
+A task that has switched is only followed further if the patch is reversed, since the reversal has
+to count it and its children. So a longer limit adds no work to a patch that finishes early. To know
+that in advance, `--reverse-after` follows the tasks that hold up the patch twice, if one of them has
+a `fork`.
 
 A window runs one unpatched kernel on from start to start, and rehearses a copy at each. That kernel
 leaves out the tasks that will spend no more time in a replaced routine, and won't fork one that

@@ -189,6 +189,7 @@ fn Compiler.read_step(edit self, line: Line, context: Context) {
       // A child that unwound and switched could otherwise still be running a released routine.
       parent = context.script else fail @program.mistake(place, "only a task's script can fork")
       @emit(:exit, place)  // close_blocks makes this the fork, once it knows where the child ends.
+      @program.scripts[parent].has_fork = true
       script = @add_script("{@program.scripts[parent].name}/{name}")
       @open(line, Context { ..context, script, is_top_of_child: true }, :exit)
     }

@@ -9,13 +9,19 @@ pub type Kernel {
   pub readonly released: Version? = none,
   old_users: Size,
   new_users: Size = 0,
+  pub readonly set_aside_count: Size = 0,
   pub readonly aimed_at: Micros = 0,    // When the tasks began to move to the target.
   pub readonly vacated_at: Micros = 0,  // That, or when a task last left the other version.
   pub readonly exited: ProofOnly<List<Task>> = proof_only([]),
+  pub readonly set_aside: ProofOnly<List<Task>> = proof_only([]),
   pub readonly horizon: ProofOnly<Micros> = proof_only(0),  // The furthest that a task was run to.
 }
   claim @old_users == @tasks.count(each => each.stack.version == :old)
   claim @new_users == @tasks.count(each => each.stack.version == :new)
+
+  // The tasks that have been set aside have a count of their own, and stay on the target for good.
+  claim @set_aside_count == @set_aside.size
+  claim every each in @set_aside { each.stack.version == @target }
 
   // No task is on code that has been released, or will be moved to it.
   claim every each in @tasks { @released != each.stack.version }
@@ -27,7 +33,8 @@ pub type Kernel {
   // A task is only left out of the counts once it has exited.
   claim every each in @exited { each.has_exited }
   claim every method {
-    @tasks.size + @exited.size >= old @tasks.size + old @exited.size
+    @tasks.size + @set_aside.size + @exited.size
+      >= old @tasks.size + old @set_aside.size + old @exited.size
   }
 
   // No task that has left the other version took a step on it after `vacated_at`.
@@ -35,6 +42,7 @@ pub type Kernel {
     each.stack.version != @target or each.last_step_on(@target.other()) <= @vacated_at
   }
   claim every each in @exited { each.last_step_on(@target.other()) <= @vacated_at }
+  claim every each in @set_aside { each.last_step_on(@target.other()) <= @vacated_at }
 
   // One took a step on it just then, unless none had to.
   claim @aimed_at <= @vacated_at
@@ -43,9 +51,11 @@ pub type Kernel {
       each.stack.version == @target and each.last_step_on(@target.other()) == @vacated_at
     })
     or (any each in @exited { each.last_step_on(@target.other()) == @vacated_at })
+    or (any each in @set_aside { each.last_step_on(@target.other()) == @vacated_at })
 
   claim every each in @tasks { each.last_step() <= @horizon }
   claim every each in @exited { each.last_step() <= @horizon }
+  claim every each in @set_aside { each.last_step() <= @horizon }
 
 pub fn Kernel.boot(program: Program) -> Kernel {
   claim result.released is none and result.horizon == 0
@@ -74,6 +84,7 @@ pub fn Kernel.with_only(self, now: Micros, is_kept: pure fn(Task) -> Bool) -> Ke
 }
 
 pub fn Kernel.aim_at(edit self, target: Version, now: Micros) {
+  require @set_aside_count == 0
   proved require @released is none and @horizon <= now
   claim @target == target and @aimed_at == now and @released is none
 
@@ -161,6 +172,18 @@ pub fn Kernel.remove(edit self, index: Size) {
   @exited = proof_only(@exited + [gone])
   if gone.stack.version != @target { @vacated_at = max(@vacated_at, gone.clock) }
   if gone.stack.version == :old { @old_users -= 1 } else { @new_users -= 1 }
+}
+
+// Takes a task that has switched out of the table, when no transition will follow this one. It's
+// never run again. The last task takes its index.
+pub fn Kernel.put_aside(edit self, index: Size) {
+  proved require index < @tasks.size and @tasks[index].stack.version == @target
+  claim @pending() == (old self).pending()
+
+  settled = @tasks.swap_remove(index)
+  @set_aside = proof_only(@set_aside + [settled])
+  @set_aside_count += 1
+  if @target == :old { @old_users -= 1 } else { @new_users -= 1 }
 }
 
 // Releases the code that the tasks are leaving, if none of them still uses it.

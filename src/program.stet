@@ -24,7 +24,7 @@ pub fn Version.other(self) -> Version {
 pub type Bit = u8 where it < 64
 
 pub data Replacement { entry: Address, bit: Bit }
-pub data Script { name: Text, entry: Address }
+pub data Script { name: Text, entry: Address, has_fork: Bool = false }
 
 pub data Routine {
   name: Text,

@@ -45,6 +45,7 @@ type Phase {
   nudge_every: Period?,
   kill: Kill? = none,
   slowest: Size,
+  is_last: Bool = true,  // Otherwise a reversal may follow, and need the tasks that switch.
 }
 
 // When a task will be killed if it's still pending, unless it's forked too late or time runs out.
@@ -214,13 +215,20 @@ pub fn Unpatched.rehearse(take self, program: Program, plan: Plan) -> Outcome {
   }
 
   var kernel = take @kernel
-  forward = Phase {
+  var forward = Phase {
     target: :new,
     start: plan.patch_at,
     deadline: plan.patch_at + (plan.reverse_after else plan.limit),
     nudge_every: plan.nudge_every,
     kill: plan.kill,
     slowest: plan.slowest,
+  }
+
+  // Looking ahead takes time, and only makes a difference to the children of a pending task.
+  if plan.reverse_after is not none {
+    may_fork =
+      kernel.tasks.any(task => not task.stack.is_safe() and program.scripts[task.script].has_fork)
+    forward.is_last = may_fork and will_finish(kernel, program, forward)
   }
 
   patch = transition(edit kernel, program, forward)
@@ -234,9 +242,20 @@ pub fn Unpatched.rehearse(take self, program: Program, plan: Plan) -> Outcome {
     start: forward.deadline,
     deadline: forward.deadline + plan.limit,
     kill: none,
+    is_last: true,
   }
 
   Outcome { patch, reversal: transition(edit kernel, program, backward) }
+}
+
+// Tries a transition on a copy of just the tasks that hold it up, which are all that decide it.
+fn will_finish(kernel: Kernel, program: Program, phase: Phase) -> Bool {
+  proved require kernel.horizon <= phase.start <= phase.deadline
+  proved require has_run_from(kernel, 0, phase.start)
+  claim before Task.kill(victim, now) { phase.may_kill(program, victim, now) }
+
+  var holding_up = kernel.with_only(phase.start, task => not task.stack.is_safe())
+  transition(edit holding_up, program, phase).is_released
 }
 
 // Runs every task up to a time, and switches none.
@@ -298,7 +317,7 @@ fn transition(edit kernel: Kernel, program: Program, phase: Phase) -> Transition
   claim result.holdouts == kernel.tasks.filter(each => each.stack.version != phase.target)
   claim result.covers(phase.target, phase.start, phase.deadline) and result.names_its_holdouts()
   claim result.is_released == (kernel.released is not none)
-  claim result.all_tasks == kernel.tasks + kernel.exited
+  claim result.all_tasks == kernel.tasks + kernel.exited + kernel.set_aside
   claim if result.is_released { result.ends_with_last_step() }
   claim kernel.horizon <= phase.deadline
   claim before Task.kill(victim, now) { phase.may_kill(program, victim, now) }
@@ -331,7 +350,7 @@ fn transition(edit kernel: Kernel, program: Program, phase: Phase) -> Transition
 
   record.is_released = kernel.try_release()
   record.end = if record.is_released { kernel.vacated_at } else { deadline }
-  record.all_tasks = proof_only(kernel.tasks + kernel.exited)
+  record.all_tasks = proof_only(kernel.tasks + kernel.exited + kernel.set_aside)
   record.holdouts = kernel.tasks.filter(each => each.stack.version != target)
   record
 }
@@ -391,17 +410,9 @@ fn follow(
         family.push(Follower { index: child, watch: Watch { nudger: watch.nudger.for_child() } })
       }
       :safe => {
-        left_at = kernel.tasks[index].clock
         record.note_departure(kernel.tasks[index], watch, :switched)
-        kernel.switch(index, left_at)
-
-        // A holdout may fork millions of children, so let this one exit if it's going to. It gets
-        // as long again as the transition has taken, since the deadline may be far past the end.
-        if index != eldest {
-          until = min(left_at + (left_at - phase.start), phase.deadline)
-          advance_family(edit kernel, program, index, until)
-        }
-
+        kernel.switch(index, kernel.tasks[index].clock)
+        if index != eldest { clear_away(edit kernel, program, index, phase) }
         prove is_settled_from(kernel, index, phase.deadline)
       }
       :exited => {
@@ -411,6 +422,23 @@ fn follow(
       }
       :out_of_time => record.tally.nudges += watch.nudger.woken
     }
+  }
+}
+
+// A holdout may fork millions of children, which mustn't pile up once they've switched. What one
+// does from then on only matters to a reversal, and may be far more work than the patch itself.
+fn clear_away(edit kernel: Kernel, program: Program, child: Size, phase: Phase) {
+  proved require child < kernel.tasks.size and kernel.tasks[child].stack.version == kernel.target
+  proved require is_settled_from(kernel, child + 1, phase.deadline)
+  claim keeps(old kernel, kernel, child, phase.deadline)
+  claim kernel.pending() == (old kernel).pending()
+  claim is_settled_from(kernel, child, phase.deadline)
+  claim has_child_for_each_fork()
+
+  if phase.is_last {
+    kernel.put_aside(child)
+  } else {
+    advance_family(edit kernel, program, child, phase.deadline)
   }
 }
 

@@ -118,7 +118,16 @@ test "children that switch and then exit don't pile up in the table" {
   compiled = program_of(graph + server)
   var kernel = Kernel.boot(compiled)
   advance(edit kernel, compiled, 0)
-  phase = Phase { target: :new, start: 0, deadline: 60 * second, nudge_every: none, slowest: 0 }
+  is_last = each(true, false)
+  phase = Phase {
+    target: :new,
+    start: 0,
+    deadline: 60 * second,
+    nudge_every: none,
+    slowest: 0,
+    is_last,
+  }
+
   expect transition(edit kernel, compiled, phase).tally.forked == 1000
   expect kernel.tasks.size == 1
 }
@@ -163,7 +172,7 @@ test "a patch or a reversal that finishes early takes the same work, however lon
       advance(edit kernel, compiled, start)
       before = kernel
       phase = Phase { target, start, deadline: start + limit, nudge_every, slowest }
-      moved = transition(edit kernel, compiled, phase)
+      moved = transition(edit kernel, compiled, Phase { ..phase, is_last: target == :old })
       if not moved.is_released { continue }
       for longer in [200, 250] {
         expect clocks_after(before, compiled, phase, longer)
