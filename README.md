@@ -211,6 +211,8 @@ only tested, whichever rule depends on them:
   time, and never after the limit or in a reversal. That it takes every such task is only tested.
 - A killed task takes no more steps, and doesn't switch. If it's blocked it dies just when its block
   ends, and otherwise at the kill.
+- A rehearsal notes the `task` or `fork` line of every task that it kills, whether or not it dies in
+  time. Making a window's list from those is only tested, as are the count and the marks.
 
 ### Windows
 - A window rehearses each of its starts once, in order, with the same other settings, and all of the

@@ -139,6 +139,11 @@ spec fn has_child_for_each_fork() -> Bool {
   Kernel.fork.calls.size == Task.run.calls.count(call => call.result is :forked(_))
 }
 
+// Whether the script of every task that has been killed is among these.
+spec fn has_each_victim(victims: Set<ScriptId>) -> Bool {
+  every Task.kill(victim, _) returned _ { victims.has(victim.script) }
+}
+
 pub data Outcome { patch: Transition, reversal: Transition? = none }
 
 pub fn Outcome.last(self) -> read Transition { @reversal else @patch }
@@ -320,6 +325,7 @@ fn transition(edit kernel: Kernel, program: Program, phase: Phase) -> Transition
   claim result.all_tasks == kernel.tasks + kernel.exited + kernel.set_aside
   claim if result.is_released { result.ends_with_last_step() }
   claim kernel.horizon <= phase.deadline
+  claim has_each_victim(result.victims)
   claim before Task.kill(victim, now) { phase.may_kill(program, victim, now) }
 
   Phase { target, start, deadline, .. } = phase
@@ -338,6 +344,7 @@ fn transition(edit kernel: Kernel, program: Program, phase: Phase) -> Transition
     invariant record.target == target and record.start == start
     invariant is_settled_from(kernel, index, deadline)
     invariant record.tally.leaves(kernel.pending())
+    invariant has_each_victim(record.victims)
 
     if kernel.tasks[index].stack.version == target { continue }
     if kernel.tasks[index].stack.is_safe() {
@@ -374,6 +381,7 @@ fn follow(
   claim is_settled_from(kernel, eldest, phase.deadline)
   claim keeps(old kernel, kernel, eldest, phase.deadline)
   claim record.target == old record.target and record.start == old record.start
+  claim has_each_victim(record.victims) and record.victims.has_all(old record.victims)
   claim has_child_for_each_fork()
   claim before Task.kill(victim, now) { phase.may_kill(program, victim, now) }
 
@@ -391,6 +399,7 @@ fn follow(
     invariant every each in family { eldest <= each.index and can_go_on(kernel, each) }
     invariant every each in family { is_short_of_kill(kernel.tasks[each.index], program, phase) }
     invariant record.tally.leaves(kernel.pending())
+    invariant has_each_victim(record.victims) and record.victims.has_all(old record.victims)
     invariant has_child_for_each_fork()
     invariant every at in eldest..kernel.tasks.size {
       is_settled(kernel.tasks[at], kernel.target, phase.deadline)
@@ -459,6 +468,10 @@ fn take_turn(
   claim if result is :forked(_) {
     can_go_on(kernel, Follower { index, watch })
       and is_short_of_kill(kernel.tasks[index], program, phase)
+  }
+
+  claim every Task.kill(victim, _) returned _ {
+    kernel.tasks[index].is_killed and kernel.tasks[index].script == victim.script
   }
 
   claim Task.run.calls.count(call => call.result is :forked(_)) == Int(result is :forked(_))
