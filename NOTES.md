@@ -68,8 +68,8 @@ None.
 - Lines end with LF or CR LF. A comment that goes on past any other line break, such as a lone CR, is
   an error, so it can't hide the lines after it.
 - A report shows a control character in a file's name as U+FFFD.
-- A longer limit adds no work to a patch that finishes early. Tasks that have switched only cost time
-  if the patch is reversed.
+- A longer limit adds no work to a patch that finishes early. Tasks that have switched only cost
+  time if the patch is reversed.
 - Times in a report are from boot, apart from the lengths in the verdict and of a delay. A time in a
   scenario is rounded down to the microsecond, and has to be at least 1us.
 
@@ -91,5 +91,5 @@ None.
 - "Killed" lists the most starts first, and then goes by name in byte order. It's left out if it's
   empty.
 - A late window costs about what it costs near boot, plus a late rehearsal or two. The only tasks
-  that may cost time at each start are those that are in a replaced routine, or have yet to enter
-  one or to fork a child that does.
+  that may cost time at each start are those that enter a replaced routine, or fork children that
+  do, until they're past the last call or loop that does so.

@@ -267,18 +267,18 @@ skipped passes. A scenario with billions of those takes minutes or more. Each li
 100 bytes or more, and nothing limits how many a scenario forks.
 
 A task that has switched is only followed further if the patch is reversed, since the reversal has
-to count it and its children. So a longer limit adds no work to a patch that finishes early. To know
-that in advance, `--reverse-after` follows the tasks that hold up the patch twice, if one of them has
-a `fork`.
+to count it and its children. So a longer limit adds no work to a patch that finishes early. With
+`--reverse-after`, knowing that in advance means following the tasks that hold up the patch twice,
+if one of them has a `fork`.
 
 A window runs one unpatched kernel on from start to start, and rehearses a copy at each. That kernel
-leaves out the tasks that will spend no more time in a replaced routine, and won't fork one that
-does. It also leaves out those that wait outside one until the last start and its reversal have
-begun. They only matter to the counts in the worst start's report, which is rehearsed from boot. So a
-late window costs about what it costs near boot, plus a late rehearsal or two. A million starts of
-the demo's read fix take half a second. Memory doesn't grow with the starts, beyond the lines printed.
+leaves out a task if its script has no more to do with a replaced routine, or if it waits outside
+one until the last start and its reversal have begun. Such tasks only matter to the counts in the
+worst start's report, which is rehearsed from boot. So a late window costs about what it costs near
+boot, plus a late rehearsal or two. A million starts of the demo's read fix take half a second.
+Memory doesn't grow with the starts, beyond the lines printed.
 
-A window is still slow if many tasks are in a replaced routine, or have yet to enter one or to fork a
-child that does. Each start takes time for every such task that's alive by then, or about 20ms for
-100,000. It also follows such forks again: those of the tasks that hold it up, and all of them until
-the reversal if there is one.
+What's still slow is a window with many tasks that enter a replaced routine, or fork children that
+do. Until it's past the last call or loop that does so, each one that's alive takes time at every
+start, or about 20ms for 100,000. Each start also follows their forks again, while they hold up the
+patch, and up to the reversal if there is one.

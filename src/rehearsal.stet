@@ -195,9 +195,8 @@ pub fn Unpatched.run_to(edit self, program: Program, until: Span) {
   @now = until
 }
 
-// Leaves out the tasks that will stay outside the replaced routines until after `last`, as they
-// take no step by then. They'd switch at once in any patch or reversal that has started by that
-// time.
+// Leaves out the tasks that wait outside the replaced routines until after `last`. They'd switch at
+// once in any patch or reversal that starts by then.
 pub fn Unpatched.leave_out_idle(edit self, last: Micros) {
   claim @now == old @now
 

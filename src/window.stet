@@ -1,7 +1,8 @@
 // Rehearses a patch from each start in a change window, and sums up the results as it goes.
 //
 // One unpatched kernel is run on from start to start, so the time before the window is only
-// simulated once. No start's outcome is kept, as there may be a million of them.
+// simulated once. It only has the tasks that may hold something up, so its counts mean nothing. No
+// start's outcome is kept, as there may be a million of them.
 import ./bystanders
 import ./ending { Ending }
 import ./holders { Holders }
