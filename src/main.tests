@@ -28,6 +28,17 @@ fn with_tool(scene: fn()) {
   scenarios.run(main, autostart: false, files: [("kernel", kernel), ("patch", patch)], scene)
 }
 
+// Runs the command on a whole scenario, which is in the file s.txt.
+fn run_scenario(scenario: Str, options: Str = "") -> CommandResult {
+  var outcome: CommandResult? = none
+  scenarios.run(main, autostart: false, () => {
+    write_file("s.txt", scenario)
+    outcome = run_command("s.txt {options}".trim())
+  })
+
+  outcome else panic("the scene runs to its end")
+}
+
 const reader = """
   task cron
     sleep forever
@@ -212,13 +223,8 @@ test "bad input exits with 2, and gives no verdict" with scenarios {
 }
 
 test "a misspelled patch is refused, even if it calls the same misspelling" with scenarios {
-  with_tool(() => {
-    write_file(
-      "s.txt",
-      "routine read\nreplace raed calls raed\ntask mount\n  call read\n    block forever\n",
-    )
-    expect run_command("s.txt") == refusal("s.txt:2: raed isn't in the call graph")
-  })
+  scenario = "routine read\nreplace raed calls raed\ntask mount\n  call read\n    block forever\n"
+  expect run_scenario(scenario) == refusal("s.txt:2: raed isn't in the call graph")
 }
 
 test "a file whose lines end in CR alone isn't taken for one long comment" with scenarios {
@@ -257,42 +263,39 @@ test "a window is summed up, and its worst start's report follows" with scenario
           call read
             block 12s
     """
-  with_tool(() => {
-    write_file("s.txt", scenario)
-    expect run_command("s.txt --window 40s --step 5s --limit 5s") == CommandResult {
-      exit_code: 1,
-      stdout: """
-        The patch finishes from 6 of 9 starts.
-        The longest stretch that finishes is 0s to 15s.
-        The worst start is 20s.
+  expect run_scenario(scenario, "--window 40s --step 5s --limit 5s") == CommandResult {
+    exit_code: 1,
+    stdout: """
+      The patch finishes from 6 of 9 starts.
+      The longest stretch that finishes is 0s to 15s.
+      The worst start is 20s.
 
-        Starts
-            0s to 15s: finishes in 0s at most
-            20s to 25s: held up
-            30s to 35s: finishes in 2s at most
-            40s: held up
+      Starts
+          0s to 15s: finishes in 0s at most
+          20s to 25s: held up
+          30s to 35s: finishes in 2s at most
+          40s: held up
 
-        Holding up the patch
-            cron/backup in read: 3 starts
+      Holding up the patch
+          cron/backup in read: 3 starts
 
-        With --patch-at 20s
-        The patch hasn't finished after 5s: it's held up by 1 task.
+      With --patch-at 20s
+      The patch hasn't finished after 5s: it's held up by 1 task.
 
-        Patching, from 20s to 25s
-                2 on the old code at the start
-                0 forked on it
-                1 switched at once
-                0 switched later
-                0 exited without switching
-                1 still on the old code, so it's kept
+      Patching, from 20s to 25s
+              2 on the old code at the start
+              0 forked on it
+              1 switched at once
+              0 switched later
+              0 exited without switching
+              1 still on the old code, so it's kept
 
-          Holdouts, with * on replaced routines
-            cron/backup (forked at 20s): blocked until 32s (s.txt:8)
-              * read (old)
+        Holdouts, with * on replaced routines
+          cron/backup (forked at 20s): blocked until 32s (s.txt:8)
+            * read (old)
 
-        """,
-    }
-  })
+      """,
+  }
 }
 
 test "a window that needn't end on a step, and in which every start finishes" with scenarios {
@@ -309,38 +312,35 @@ test "a window that needn't end on a step, and in which every start finishes" wi
       call read
         block 7s
     """
-  with_tool(() => {
-    write_file("s.txt", scenario)
-    expect run_command("s.txt --patch-at 2s --window 6.5s --nudge-every 3s") == CommandResult {
-      stdout: """
-        The patch finishes from 7 of 7 starts.
-        The longest stretch that finishes is 2s to 8s.
-        The worst start is 6s.
+  expect run_scenario(scenario, "--patch-at 2s --window 6.5s --nudge-every 3s") == CommandResult {
+    stdout: """
+      The patch finishes from 7 of 7 starts.
+      The longest stretch that finishes is 2s to 8s.
+      The worst start is 6s.
 
-        Starts
-            2s to 8s: finishes in 7s at most
+      Starts
+          2s to 8s: finishes in 7s at most
 
-        With --patch-at 6s
-        The patch finishes in 7s.
+      With --patch-at 6s
+      The patch finishes in 7s.
 
-        Patching, from 6s to 13s
-                2 on the old code at the start
-                0 forked on it
-                0 switched at once
-                2 switched later
-                0 exited without switching
-                0 still on the old code, so it's released
-          Nudges cut short 1 sleep.
+      Patching, from 6s to 13s
+              2 on the old code at the start
+              0 forked on it
+              0 switched at once
+              2 switched later
+              0 exited without switching
+              0 still on the old code, so it's released
+        Nudges cut short 1 sleep.
 
-          Last to leave the old code
-            report: switched at 13s
-                longest delay: blocked for 7s in read (s.txt:11)
-            gateway: switched at 11s, after 1 nudge
-                longest delay: asleep for 3s in read (s.txt:6)
+        Last to leave the old code
+          report: switched at 13s
+              longest delay: blocked for 7s in read (s.txt:11)
+          gateway: switched at 11s, after 1 nudge
+              longest delay: asleep for 3s in read (s.txt:6)
 
-        """,
-    }
-  })
+      """,
+  }
 }
 
 test "a window with reversals, of which one is held up" with scenarios {
@@ -362,60 +362,57 @@ test "a window with reversals, of which one is held up" with scenarios {
       call flush
         block 9s
     """
-  with_tool(() => {
-    write_file("s.txt", scenario)
-    expect run_command("s.txt --window 50s --step 10s --reverse-after 5s --limit 30s")
-      == CommandResult {
-        exit_code: 1,
-        stdout: """
-          The patch finishes from 2 of 6 starts.
-          The longest stretch that finishes is 0s.
-          The worst start is 20s.
+  expect run_scenario(scenario, "--window 50s --step 10s --reverse-after 5s --limit 30s")
+    == CommandResult {
+      exit_code: 1,
+      stdout: """
+        The patch finishes from 2 of 6 starts.
+        The longest stretch that finishes is 0s.
+        The worst start is 20s.
 
-          Starts
-              0s: finishes in 0s at most
-              10s: reversed
-              20s: held up
-              30s to 40s: reversed
-              50s: finishes in 1s at most
+        Starts
+            0s: finishes in 0s at most
+            10s: reversed
+            20s: held up
+            30s to 40s: reversed
+            50s: finishes in 1s at most
 
-          Holding up the patch
-              backup in flush: 4 starts
+        Holding up the patch
+            backup in flush: 4 starts
 
-          Holding up the reversal
-              ledger in read: 1 start
+        Holding up the reversal
+            ledger in read: 1 start
 
-          With --patch-at 20s
-          The patch hasn't finished after 5s: it's held up by 1 task.
-          The reversal hasn't finished after 30s: it's held up by 1 task.
+        With --patch-at 20s
+        The patch hasn't finished after 5s: it's held up by 1 task.
+        The reversal hasn't finished after 30s: it's held up by 1 task.
 
-          Patching, from 20s to 25s
-                  3 on the old code at the start
-                  0 forked on it
-                  2 switched at once
-                  0 switched later
-                  0 exited without switching
-                  1 still on the old code, so it's kept
+        Patching, from 20s to 25s
+                3 on the old code at the start
+                0 forked on it
+                2 switched at once
+                0 switched later
+                0 exited without switching
+                1 still on the old code, so it's kept
 
-            Holdouts, with * on replaced routines
-              backup: blocked until 48s (s.txt:9)
-                * flush (old)
+          Holdouts, with * on replaced routines
+            backup: blocked until 48s (s.txt:9)
+              * flush (old)
 
-          Reversing, from 25s to 55s
-                  2 on the new code at the start
-                  0 forked on it
-                  1 switched at once
-                  0 switched later
-                  0 exited without switching
-                  1 still on the new code, so it's kept
+        Reversing, from 25s to 55s
+                2 on the new code at the start
+                0 forked on it
+                1 switched at once
+                0 switched later
+                0 exited without switching
+                1 still on the new code, so it's kept
 
-            Holdouts, with * on replaced routines
-              ledger: blocked until 82s (s.txt:4)
-                * read (new)
+          Holdouts, with * on replaced routines
+            ledger: blocked until 82s (s.txt:4)
+              * read (new)
 
-          """,
-      }
-  })
+        """,
+    }
 }
 
 test "a window in which no start finishes, and some are stuck" with scenarios {
@@ -436,44 +433,41 @@ test "a window in which no start finishes, and some are stuck" with scenarios {
       call outer
         block forever
     """
-  with_tool(() => {
-    write_file("s.txt", scenario)
-    expect run_command("s.txt --window 30s --step 10s --limit 5s") == CommandResult {
-      exit_code: 1,
-      stdout: """
-        The patch finishes from 0 of 4 starts.
-        The worst start is 20s.
+  expect run_scenario(scenario, "--window 30s --step 10s --limit 5s") == CommandResult {
+    exit_code: 1,
+    stdout: """
+      The patch finishes from 0 of 4 starts.
+      The worst start is 20s.
 
-        Starts
-            0s to 10s: held up
-            20s to 30s: stuck
+      Starts
+          0s to 10s: held up
+          20s to 30s: stuck
 
-        Holding up the patch
-            web in outer: 3 starts
-            journal in outer: 2 starts
-            web/worker in inner: 2 starts
+      Holding up the patch
+          web in outer: 3 starts
+          journal in outer: 2 starts
+          web/worker in inner: 2 starts
 
-        With --patch-at 20s
-        The patch will never finish: after 5s it's held up by 2 tasks, and 1 will never switch.
+      With --patch-at 20s
+      The patch will never finish: after 5s it's held up by 2 tasks, and 1 will never switch.
 
-        Patching, from 20s to 25s
-                2 on the old code at the start
-                0 forked on it
-                0 switched at once
-                0 switched later
-                0 exited without switching
-                2 still on the old code, so it's kept
+      Patching, from 20s to 25s
+              2 on the old code at the start
+              0 forked on it
+              0 switched at once
+              0 switched later
+              0 exited without switching
+              2 still on the old code, so it's kept
 
-          Holdouts, with * on replaced routines
-            web: blocked until 28s (s.txt:11)
-              * inner (old)
-              * outer (old)
-            journal: blocked forever (s.txt:15), will never switch
-              * outer (old)
+        Holdouts, with * on replaced routines
+          web: blocked until 28s (s.txt:11)
+            * inner (old)
+            * outer (old)
+          journal: blocked forever (s.txt:15), will never switch
+            * outer (old)
 
-        """,
-    }
-  })
+      """,
+  }
 }
 
 test "a window of no length has one start" with scenarios {
@@ -486,37 +480,34 @@ test "a window of no length has one start" with scenarios {
       call read
         run 250ms
     """
-  with_tool(() => {
-    write_file("s.txt", scenario)
-    expect run_command("s.txt --window 0s --reverse-after 1s") == CommandResult {
-      stdout: """
-        The patch finishes from 1 of 1 start.
-        The longest stretch that finishes is 0s.
-        The worst start is 0s.
+  expect run_scenario(scenario, "--window 0s --reverse-after 1s") == CommandResult {
+    stdout: """
+      The patch finishes from 1 of 1 start.
+      The longest stretch that finishes is 0s.
+      The worst start is 0s.
 
-        Starts
-            0s: finishes in 250ms at most
+      Starts
+          0s: finishes in 250ms at most
 
-        With --patch-at 0s
-        The patch finishes in 250ms.
-        There's no reversal after 1s, as the old code has been released by then.
-        Not rehearsed, as no task calls the old code: write
+      With --patch-at 0s
+      The patch finishes in 250ms.
+      There's no reversal after 1s, as the old code has been released by then.
+      Not rehearsed, as no task calls the old code: write
 
-        Patching, from 0s to 250ms
-                1 on the old code at the start
-                0 forked on it
-                0 switched at once
-                1 switched later
-                0 exited without switching
-                0 still on the old code, so it's released
+      Patching, from 0s to 250ms
+              1 on the old code at the start
+              0 forked on it
+              0 switched at once
+              1 switched later
+              0 exited without switching
+              0 still on the old code, so it's released
 
-          Last to leave the old code
-            idle: switched at 250ms
-                longest delay: running for 250ms in read (s.txt:7)
+        Last to leave the old code
+          idle: switched at 250ms
+              longest delay: running for 250ms in read (s.txt:7)
 
-        """,
-    }
-  })
+      """,
+  }
 }
 
 test "a late window, beside a server that forks all the time" with scenarios {
@@ -530,35 +521,32 @@ test "a late window, beside a server that forks all the time" with scenarios {
           call read
             run 3ms
     """
-  with_tool(() => {
-    write_file("s.txt", scenario)
-    expect run_command("s.txt --patch-at 1h --window 1000s --slowest 1") == CommandResult {
-      stdout: """
-        The patch finishes from 1,001 of 1,001 starts.
-        The longest stretch that finishes is 3600s to 4600s.
-        The worst start is 3600s.
+  expect run_scenario(scenario, "--patch-at 1h --window 1000s --slowest 1") == CommandResult {
+    stdout: """
+      The patch finishes from 1,001 of 1,001 starts.
+      The longest stretch that finishes is 3600s to 4600s.
+      The worst start is 3600s.
 
-        Starts
-            3600s to 4600s: finishes in 3ms at most
+      Starts
+          3600s to 4600s: finishes in 3ms at most
 
-        With --patch-at 3600s
-        The patch finishes in 3ms.
+      With --patch-at 3600s
+      The patch finishes in 3ms.
 
-        Patching, from 3600s to 3600.003s
-                4 on the old code at the start
-                0 forked on it
-                1 switched at once
-                3 switched later
-                0 exited without switching
-                0 still on the old code, so it's released
+      Patching, from 3600s to 3600.003s
+              4 on the old code at the start
+              0 forked on it
+              1 switched at once
+              3 switched later
+              0 exited without switching
+              0 still on the old code, so it's released
 
-          Last to leave the old code
-            server/request (forked at 3600s): switched at 3600.003s
-                longest delay: running for 3ms in read (s.txt:8)
+        Last to leave the old code
+          server/request (forked at 3600s): switched at 3600.003s
+              longest delay: running for 3ms in read (s.txt:8)
 
-        """,
-    }
-  })
+      """,
+  }
 }
 
 test "a step needs a window and at least 1us, and there are a million starts at most"
@@ -594,30 +582,27 @@ test "a running task is killed, and the patch finishes" with scenarios {
       call read
         block 2s
     """
-  with_tool(() => {
-    write_file("s.txt", scenario)
-    expect run_command("s.txt --kill backup --kill-after 30s") == CommandResult {
-      stdout: """
-        The patch finishes in 30s.
+  expect run_scenario(scenario, "--kill backup --kill-after 30s") == CommandResult {
+    stdout: """
+      The patch finishes in 30s.
 
-        Patching, from 0s to 30s
-                2 on the old code at the start
-                0 forked on it
-                0 switched at once
-                1 switched later
-                0 exited without switching
-                1 killed
-                0 still on the old code, so it's released
+      Patching, from 0s to 30s
+              2 on the old code at the start
+              0 forked on it
+              0 switched at once
+              1 switched later
+              0 exited without switching
+              1 killed
+              0 still on the old code, so it's released
 
-          Last to leave the old code
-            backup: killed at 30s
-                longest delay: running for 30s in read (s.txt:5)
-            ledger: switched at 2s
-                longest delay: blocked for 2s in read (s.txt:8)
+        Last to leave the old code
+          backup: killed at 30s
+              longest delay: running for 30s in read (s.txt:5)
+          ledger: switched at 2s
+              longest delay: blocked for 2s in read (s.txt:8)
 
-        """,
-    }
-  })
+      """,
+  }
 }
 
 test "a killed child holds up the patch until its block ends" with scenarios {
@@ -632,29 +617,26 @@ test "a killed child holds up the patch until its block ends" with scenarios {
           run 1h
       sleep 1h
     """
-  with_tool(() => {
-    write_file("s.txt", scenario)
-    command = "s.txt --patch-at 25s --kill cron/backup --kill-after 10s"
-    expect run_command(command) == CommandResult {
-      stdout: """
-        The patch finishes in 27s.
+  options = "--patch-at 25s --kill cron/backup --kill-after 10s"
+  expect run_scenario(scenario, options) == CommandResult {
+    stdout: """
+      The patch finishes in 27s.
 
-        Patching, from 25s to 52s
-                2 on the old code at the start
-                0 forked on it
-                1 switched at once
-                0 switched later
-                0 exited without switching
-                1 killed
-                0 still on the old code, so it's released
+      Patching, from 25s to 52s
+              2 on the old code at the start
+              0 forked on it
+              1 switched at once
+              0 switched later
+              0 exited without switching
+              1 killed
+              0 still on the old code, so it's released
 
-          Last to leave the old code
-            cron/backup (forked at 20s): killed at 52s
-                longest delay: blocked for 27s in read (s.txt:7)
+        Last to leave the old code
+          cron/backup (forked at 20s): killed at 52s
+              longest delay: blocked for 27s in read (s.txt:7)
 
-        """,
-    }
-  })
+      """,
+  }
 }
 
 test "a task that switches at the instant of the kill isn't killed" with scenarios {
@@ -674,34 +656,31 @@ test "a task that switches at the instant of the kill isn't killed" with scenari
         repeat 3
           sleep 1h
     """
-  with_tool(() => {
-    write_file("s.txt", scenario)
-    command = "s.txt --kill exact --kill napper --kill poller --kill-after 30s"
-    expect run_command(command) == CommandResult {
-      stdout: """
-        The patch finishes in 30s.
+  options = "--kill exact --kill napper --kill poller --kill-after 30s"
+  expect run_scenario(scenario, options) == CommandResult {
+    stdout: """
+      The patch finishes in 30s.
 
-        Patching, from 0s to 30s
-                3 on the old code at the start
-                0 forked on it
-                0 switched at once
-                2 switched later
-                0 exited without switching
-                1 killed
-                0 still on the old code, so it's released
-          Nudges cut short 4 sleeps.
+      Patching, from 0s to 30s
+              3 on the old code at the start
+              0 forked on it
+              0 switched at once
+              2 switched later
+              0 exited without switching
+              1 killed
+              0 still on the old code, so it's released
+        Nudges cut short 4 sleeps.
 
-          Last to leave the old code
-            exact: switched at 30s
-                longest delay: running for 30s in read (s.txt:5)
-            napper: switched at 30s, after 2 nudges
-                longest delay: asleep for 15s in read (s.txt:8)
-            poller: killed at 30s, after 2 nudges
-                longest delay: asleep for 15s in read (s.txt:14)
+        Last to leave the old code
+          exact: switched at 30s
+              longest delay: running for 30s in read (s.txt:5)
+          napper: switched at 30s, after 2 nudges
+              longest delay: asleep for 15s in read (s.txt:8)
+          poller: killed at 30s, after 2 nudges
+              longest delay: asleep for 15s in read (s.txt:14)
 
-        """,
-    }
-  })
+      """,
+  }
 }
 
 test "a kill at the limit leaves a killed task's children, and a blocked task" with scenarios {
@@ -718,40 +697,37 @@ test "a kill at the limit leaves a killed task's children, and a blocked task" w
       call read
         block 5m
     """
-  with_tool(() => {
-    write_file("s.txt", scenario)
-    command = "s.txt --kill server --kill mount --kill-after 20s --limit 20s"
-    expect run_command(command) == CommandResult {
-      exit_code: 1,
-      stdout: """
-        The patch hasn't finished after 20s: it's held up by 3 tasks.
+  options = "--kill server --kill mount --kill-after 20s --limit 20s"
+  expect run_scenario(scenario, options) == CommandResult {
+    exit_code: 1,
+    stdout: """
+      The patch hasn't finished after 20s: it's held up by 3 tasks.
 
-        Patching, from 0s to 20s
-                3 on the old code at the start
-                2 forked on it
-                0 switched at once
-                0 switched later
-                1 exited without switching
-                1 killed
-                3 still on the old code, so it's kept
+      Patching, from 0s to 20s
+              3 on the old code at the start
+              2 forked on it
+              0 switched at once
+              0 switched later
+              1 exited without switching
+              1 killed
+              3 still on the old code, so it's kept
 
-          Last to leave the old code
-            server: killed at 20s
-                longest delay: running for 8s in read (s.txt:8)
-            server/worker (forked at 0s): exited at 18s
-                longest delay: running for 18s in read (s.txt:7)
+        Last to leave the old code
+          server: killed at 20s
+              longest delay: running for 8s in read (s.txt:8)
+          server/worker (forked at 0s): exited at 18s
+              longest delay: running for 18s in read (s.txt:7)
 
-          Holdouts, with * on replaced routines
-            server/worker (forked at 8s): running until 26s (s.txt:7)
-              * read (old)
-            server/worker (forked at 16s): running until 34s (s.txt:7)
-              * read (old)
-            mount: blocked until 300s (s.txt:11), killed but not yet dead
-              * read (old)
+        Holdouts, with * on replaced routines
+          server/worker (forked at 8s): running until 26s (s.txt:7)
+            * read (old)
+          server/worker (forked at 16s): running until 34s (s.txt:7)
+            * read (old)
+          mount: blocked until 300s (s.txt:11), killed but not yet dead
+            * read (old)
 
-        """,
-    }
-  })
+      """,
+  }
 }
 
 test "a reversal has no kill, and no count of the killed" with scenarios {
@@ -771,47 +747,44 @@ test "a reversal has no kill, and no count of the killed" with scenarios {
       call read
         run 1m
     """
-  with_tool(() => {
-    write_file("s.txt", scenario)
-    command = "s.txt --kill backup --kill audit --kill-after 5s --reverse-after 10s"
-    expect run_command(command) == CommandResult {
-      exit_code: 3,
-      stdout: """
-        The patch hasn't finished after 10s: it's held up by 1 task.
-        The reversal finishes in 31s.
+  options = "--kill backup --kill audit --kill-after 5s --reverse-after 10s"
+  expect run_scenario(scenario, options) == CommandResult {
+    exit_code: 3,
+    stdout: """
+      The patch hasn't finished after 10s: it's held up by 1 task.
+      The reversal finishes in 31s.
 
-        Patching, from 0s to 10s
-                3 on the old code at the start
-                0 forked on it
-                1 switched at once
-                0 switched later
-                0 exited without switching
-                1 killed
-                1 still on the old code, so it's kept
+      Patching, from 0s to 10s
+              3 on the old code at the start
+              0 forked on it
+              1 switched at once
+              0 switched later
+              0 exited without switching
+              1 killed
+              1 still on the old code, so it's kept
 
-          Last to leave the old code
-            backup: killed at 5s
-                longest delay: running for 5s in read (s.txt:5)
+        Last to leave the old code
+          backup: killed at 5s
+              longest delay: running for 5s in read (s.txt:5)
 
-          Holdouts, with * on replaced routines
-            ledger: running until 60s (s.txt:14)
-              * read (old)
+        Holdouts, with * on replaced routines
+          ledger: running until 60s (s.txt:14)
+            * read (old)
 
-        Reversing, from 10s to 41s
-                1 on the new code at the start
-                0 forked on it
-                0 switched at once
-                1 switched later
-                0 exited without switching
-                0 still on the new code, so it's released
+      Reversing, from 10s to 41s
+              1 on the new code at the start
+              0 forked on it
+              0 switched at once
+              1 switched later
+              0 exited without switching
+              0 still on the new code, so it's released
 
-          Last to leave the new code
-            audit: switched at 41s
-                longest delay: running for 31s in read (s.txt:11)
+        Last to leave the new code
+          audit: switched at 41s
+              longest delay: running for 31s in read (s.txt:11)
 
-        """,
-    }
-  })
+      """,
+  }
 }
 
 test "in a window, the kill is timed from each start" with scenarios {
@@ -824,46 +797,43 @@ test "in a window, the kill is timed from each start" with scenarios {
         run 20s
         block 25s
     """
-  with_tool(() => {
-    write_file("s.txt", scenario)
-    command = "s.txt --window 40s --step 10s --limit 12s --kill backup --kill-after 8s"
-    expect run_command(command) == CommandResult {
-      exit_code: 1,
-      stdout: """
-        The patch finishes from 3 of 5 starts.
-        The longest stretch that finishes is 0s to 10s.
-        The worst start is 20s.
+  options = "--window 40s --step 10s --limit 12s --kill backup --kill-after 8s"
+  expect run_scenario(scenario, options) == CommandResult {
+    exit_code: 1,
+    stdout: """
+      The patch finishes from 3 of 5 starts.
+      The longest stretch that finishes is 0s to 10s.
+      The worst start is 20s.
 
-        Starts
-            0s to 10s: finishes in 8s at most
-            20s to 30s: held up
-            40s: finishes in 10s at most
+      Starts
+          0s to 10s: finishes in 8s at most
+          20s to 30s: held up
+          40s: finishes in 10s at most
 
-        Holding up the patch
-            backup in read: 2 starts
+      Holding up the patch
+          backup in read: 2 starts
 
-        Killed
-            backup: 4 starts
+      Killed
+          backup: 4 starts
 
-        With --patch-at 20s
-        The patch hasn't finished after 12s: it's held up by 1 task.
+      With --patch-at 20s
+      The patch hasn't finished after 12s: it's held up by 1 task.
 
-        Patching, from 20s to 32s
-                1 on the old code at the start
-                0 forked on it
-                0 switched at once
-                0 switched later
-                0 exited without switching
-                0 killed
-                1 still on the old code, so it's kept
+      Patching, from 20s to 32s
+              1 on the old code at the start
+              0 forked on it
+              0 switched at once
+              0 switched later
+              0 exited without switching
+              0 killed
+              1 still on the old code, so it's kept
 
-          Holdouts, with * on replaced routines
-            backup: blocked until 50s (s.txt:7), killed but not yet dead
-              * read (old)
+        Holdouts, with * on replaced routines
+          backup: blocked until 50s (s.txt:7), killed but not yet dead
+            * read (old)
 
-        """,
-    }
-  })
+      """,
+  }
 }
 
 test "a kill after the limit takes nobody" with scenarios {
@@ -874,29 +844,26 @@ test "a kill after the limit takes nobody" with scenarios {
       call read
         run 1h
     """
-  with_tool(() => {
-    write_file("s.txt", scenario)
-    expect run_command("s.txt --kill backup --kill-after 2m --limit 1m") == CommandResult {
-      exit_code: 1,
-      stdout: """
-        The patch hasn't finished after 60s: it's held up by 1 task.
+  expect run_scenario(scenario, "--kill backup --kill-after 2m --limit 1m") == CommandResult {
+    exit_code: 1,
+    stdout: """
+      The patch hasn't finished after 60s: it's held up by 1 task.
 
-        Patching, from 0s to 60s
-                1 on the old code at the start
-                0 forked on it
-                0 switched at once
-                0 switched later
-                0 exited without switching
-                0 killed
-                1 still on the old code, so it's kept
+      Patching, from 0s to 60s
+              1 on the old code at the start
+              0 forked on it
+              0 switched at once
+              0 switched later
+              0 exited without switching
+              0 killed
+              1 still on the old code, so it's kept
 
-          Holdouts, with * on replaced routines
-            backup: running until 3600s (s.txt:5)
-              * read (old)
+        Holdouts, with * on replaced routines
+          backup: running until 3600s (s.txt:5)
+            * read (old)
 
-        """,
-    }
-  })
+      """,
+  }
 }
 
 test "a kill needs both options, a time, and names that the scenario gives" with scenarios {
@@ -946,41 +913,37 @@ test "a window lists the kills of every start, though the worst start has none" 
       call read
         run 2h
     """
-  with_tool(() => {
-    write_file("s.txt", scenario)
-    command = "s.txt --window 1h --kill backup --kill-after 30s"
-    expect run_command(command) == CommandResult {
-      exit_code: 0,
-      stdout: """
-        The patch finishes from 3,601 of 3,601 starts.
-        The longest stretch that finishes is 0s to 3600s.
-        The worst start is 0s.
+  options = "--window 1h --kill backup --kill-after 30s"
+  expect run_scenario(scenario, options) == CommandResult {
+    stdout: """
+      The patch finishes from 3,601 of 3,601 starts.
+      The longest stretch that finishes is 0s to 3600s.
+      The worst start is 0s.
 
-        Starts
-            0s to 3600s: finishes in 40s at most
+      Starts
+          0s to 3600s: finishes in 40s at most
 
-        Killed
-            backup: 3,541 starts
+      Killed
+          backup: 3,541 starts
 
-        With --patch-at 0s
-        The patch finishes in 40s.
+      With --patch-at 0s
+      The patch finishes in 40s.
 
-        Patching, from 0s to 40s
-                2 on the old code at the start
-                0 forked on it
-                1 switched at once
-                1 switched later
-                0 exited without switching
-                0 killed
-                0 still on the old code, so it's released
+      Patching, from 0s to 40s
+              2 on the old code at the start
+              0 forked on it
+              1 switched at once
+              1 switched later
+              0 exited without switching
+              0 killed
+              0 still on the old code, so it's released
 
-          Last to leave the old code
-            db: switched at 40s
-                longest delay: blocked for 40s in read (s.txt:5)
+        Last to leave the old code
+          db: switched at 40s
+              longest delay: blocked for 40s in read (s.txt:5)
 
-        """,
-    }
-  })
+      """,
+  }
 }
 
 test "a holdout is marked if the kill took it, and not just because it's named" with scenarios {
@@ -1001,46 +964,42 @@ test "a holdout is marked if the kill took it, and not just because it's named" 
           block 20s
         block 20s
     """
-  with_tool(() => {
-    write_file("s.txt", scenario)
-    command =
-      "s.txt" + " --kill backup --kill mount --kill cron/late --kill-after 5s --reverse-after 10s"
-    expect run_command(command) == CommandResult {
-      exit_code: 3,
-      stdout: """
-        The patch will never finish: after 10s it's held up by 4 tasks, and 1 will never switch.
-        The reversal finishes in 0s.
+  options = "--kill backup --kill mount --kill cron/late --kill-after 5s --reverse-after 10s"
+  expect run_scenario(scenario, options) == CommandResult {
+    exit_code: 3,
+    stdout: """
+      The patch will never finish: after 10s it's held up by 4 tasks, and 1 will never switch.
+      The reversal finishes in 0s.
 
-        Patching, from 0s to 10s
-                3 on the old code at the start
-                1 forked on it
-                0 switched at once
-                0 switched later
-                0 exited without switching
-                0 killed
-                4 still on the old code, so it's kept
+      Patching, from 0s to 10s
+              3 on the old code at the start
+              1 forked on it
+              0 switched at once
+              0 switched later
+              0 exited without switching
+              0 killed
+              4 still on the old code, so it's kept
 
-          Holdouts, with * on replaced routines
-            backup: blocked until 20s (s.txt:5), killed but not yet dead
-              * read (old)
-            mount: blocked forever (s.txt:9), killed but not yet dead, will never switch
-              * read (old)
-            cron: blocked until 26s (s.txt:15)
-              * read (old)
-            cron/late (forked at 6s): blocked until 26s (s.txt:14)
-              * read (old)
+        Holdouts, with * on replaced routines
+          backup: blocked until 20s (s.txt:5), killed but not yet dead
+            * read (old)
+          mount: blocked forever (s.txt:9), killed but not yet dead, will never switch
+            * read (old)
+          cron: blocked until 26s (s.txt:15)
+            * read (old)
+          cron/late (forked at 6s): blocked until 26s (s.txt:14)
+            * read (old)
 
-        Reversing, from 10s to 10s
-                0 on the new code at the start
-                0 forked on it
-                0 switched at once
-                0 switched later
-                0 exited without switching
-                0 still on the new code, so it's released
+      Reversing, from 10s to 10s
+              0 on the new code at the start
+              0 forked on it
+              0 switched at once
+              0 switched later
+              0 exited without switching
+              0 still on the new code, so it's released
 
-        """,
-    }
-  })
+      """,
+  }
 }
 
 test "a window counts a name once for a start, whether or not it died, and however it ended"
@@ -1064,73 +1023,70 @@ test "a window counts a name once for a start, whether or not it died, and howev
     task idle
       sleep 1h
     """
-  with_tool(() => {
-    write_file("s.txt", scenario)
-    command = "s.txt --window 30s --step 10s --reverse-after 8s"
-      + " --kill web/worker --kill scan --kill backup --kill idle --kill-after 5s"
-    expect run_command(command) == CommandResult {
-      exit_code: 1,
-      stdout: """
-        The patch finishes from 2 of 4 starts.
-        The longest stretch that finishes is 20s to 30s.
-        The worst start is 0s.
+  options = "--window 30s --step 10s --reverse-after 8s"
+    + " --kill web/worker --kill scan --kill backup --kill idle --kill-after 5s"
+  expect run_scenario(scenario, options) == CommandResult {
+    exit_code: 1,
+    stdout: """
+      The patch finishes from 2 of 4 starts.
+      The longest stretch that finishes is 20s to 30s.
+      The worst start is 0s.
 
-        Starts
-            0s: held up
-            10s: reversed
-            20s to 30s: finishes in 5s at most
+      Starts
+          0s: held up
+          10s: reversed
+          20s to 30s: finishes in 5s at most
 
-        Holding up the patch
-            backup in read: 2 starts
+      Holding up the patch
+          backup in read: 2 starts
 
-        Holding up the reversal
-            scan in read: 1 start
+      Holding up the reversal
+          scan in read: 1 start
 
-        Killed
-            scan: 3 starts
-            backup: 2 starts
-            web/worker: 2 starts
+      Killed
+          scan: 3 starts
+          backup: 2 starts
+          web/worker: 2 starts
 
-        With --patch-at 0s
-        The patch hasn't finished after 8s: it's held up by 1 task.
-        The reversal hasn't finished after 600s: it's held up by 1 task.
+      With --patch-at 0s
+      The patch hasn't finished after 8s: it's held up by 1 task.
+      The reversal hasn't finished after 600s: it's held up by 1 task.
 
-        Patching, from 0s to 8s
-                6 on the old code at the start
-                0 forked on it
-                2 switched at once
-                0 switched later
-                0 exited without switching
-                3 killed
-                1 still on the old code, so it's kept
+      Patching, from 0s to 8s
+              6 on the old code at the start
+              0 forked on it
+              2 switched at once
+              0 switched later
+              0 exited without switching
+              3 killed
+              1 still on the old code, so it's kept
 
-          Last to leave the old code
-            web/worker (forked at 0s): killed at 5s
-                longest delay: running for 5s in read (s.txt:8)
-            web/worker (forked at 0s): killed at 5s
-                longest delay: running for 5s in read (s.txt:8)
-            web/worker (forked at 0s): killed at 5s
-                longest delay: running for 5s in read (s.txt:8)
+        Last to leave the old code
+          web/worker (forked at 0s): killed at 5s
+              longest delay: running for 5s in read (s.txt:8)
+          web/worker (forked at 0s): killed at 5s
+              longest delay: running for 5s in read (s.txt:8)
+          web/worker (forked at 0s): killed at 5s
+              longest delay: running for 5s in read (s.txt:8)
 
-          Holdouts, with * on replaced routines
-            backup: blocked until 19s (s.txt:15), killed but not yet dead
-              * read (old)
+        Holdouts, with * on replaced routines
+          backup: blocked until 19s (s.txt:15), killed but not yet dead
+            * read (old)
 
-        Reversing, from 8s to 608s
-                2 on the new code at the start
-                0 forked on it
-                1 switched at once
-                0 switched later
-                0 exited without switching
-                1 still on the new code, so it's kept
+      Reversing, from 8s to 608s
+              2 on the new code at the start
+              0 forked on it
+              1 switched at once
+              0 switched later
+              0 exited without switching
+              1 still on the new code, so it's kept
 
-          Holdouts, with * on replaced routines
-            scan: blocked until 3601s (s.txt:3)
-              * read (new)
+        Holdouts, with * on replaced routines
+          scan: blocked until 3601s (s.txt:3)
+            * read (new)
 
-        """,
-    }
-  })
+      """,
+  }
 }
 
 fn options_for(plan: Plan) -> Text {
