@@ -315,6 +315,47 @@ test "a task that a late kill would end isn't called hopeless" with scenarios {
   })
 }
 
+test "a late kill is no help with an endless block, or a task that isn't named" with scenarios {
+  scenario = """
+    routine read
+    replace read
+    task spinner
+      call read
+        run forever
+    task mount
+      call read
+        block forever
+    task other
+      call read
+        run forever
+    """
+  options = "--kill spinner --kill mount --kill-after 2m --limit 1m"
+  expect run_scenario(scenario, options) == CommandResult {
+    exit_code: 1,
+    stdout: """
+      The patch will never finish: after 60s it's held up by 3 tasks, and 2 will never switch.
+
+      Patching, from 0s to 60s
+              3 on the old code at the start
+              0 forked on it
+              0 switched at once
+              0 switched later
+              0 exited without switching
+              0 killed
+              3 still on the old code, so it's kept
+
+        Holdouts, with * on replaced routines
+          spinner: running forever (s.txt:5)
+            * read (old)
+          mount: blocked forever (s.txt:8), will never switch
+            * read (old)
+          other: running forever (s.txt:11), will never switch
+            * read (old)
+
+      """,
+  }
+}
+
 test "in a window, the kill is timed from each start" with scenarios {
   scenario = """
     routine read

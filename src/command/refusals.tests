@@ -34,6 +34,19 @@ test "a file whose lines end in CR alone isn't taken for one long comment" with 
   })
 }
 
+test "an endless loop is refused if it takes no time on the new code" with scenarios {
+  scenario = """
+    routine read
+      sleep 1s
+    replace read
+    task poller
+      repeat forever
+        call read
+    """
+  expect run_scenario(scenario)
+    == refusal("s.txt:5: this repeats forever in no time, so it needs a run, sleep or block")
+}
+
 test "a reversal can't come after the limit" with scenarios {
   with_tool(() => {
     expect rehearse(reader, "--reverse-after 11m")

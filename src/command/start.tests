@@ -1,6 +1,6 @@
 // A patch and its reversal, from one start and with no kill.
 import server/scenarios { CommandResult, start_command, write_file }
-import ./tool { reader, rehearse, with_tool }
+import ./tool { reader, rehearse, run_scenario, with_tool }
 
 test "a patch that finishes" with scenarios {
   with_tool(() => {
@@ -113,6 +113,83 @@ test "a reversal that finishes, one that's held up, and one that comes too late"
     late = rehearse(reader, "--reverse-after 2m")
     expect late.exit_code == 0 and late.stdout.contains("There's no reversal after 120s")
   })
+}
+
+// The server switches during the patch, and its requests then hang on the new code.
+const late_server = """
+  routine read
+  replace read
+  task init
+    call read
+      run 1s
+      fork server
+        unwind
+        repeat forever
+          run 2s
+          fork request
+            call read
+              block forever
+      block 9s
+  """
+
+test "the children of a child that has switched can hold up a reversal" with scenarios {
+  expect run_scenario(late_server, "--reverse-after 5s --limit 30s") == CommandResult {
+    exit_code: 1,
+    stdout: """
+      The patch hasn't finished after 5s: it's held up by 1 task.
+      The reversal will never finish: after 30s it's held up by 2 tasks, and 2 will never switch.
+
+      Patching, from 0s to 5s
+              1 on the old code at the start
+              1 forked on it
+              0 switched at once
+              1 switched later
+              0 exited without switching
+              1 still on the old code, so it's kept
+
+        Holdouts, with * on replaced routines
+          init: blocked until 10s (s.txt:13)
+            * read (old)
+
+      Reversing, from 5s to 35s
+              3 on the new code at the start
+              0 forked on it
+              1 switched at once
+              0 switched later
+              0 exited without switching
+              2 still on the new code, so it's kept
+
+        Holdouts, with * on replaced routines
+          init/server/request (forked at 3s): blocked forever (s.txt:12), will never switch
+            * read (new)
+          init/server/request (forked at 5s): blocked forever (s.txt:12), will never switch
+            * read (new)
+
+      """,
+  }
+}
+
+test "those children hold up nothing if the patch finishes just when it would be reversed"
+    with scenarios {
+  expect run_scenario(late_server, "--reverse-after 10s --limit 30s") == CommandResult {
+    stdout: """
+      The patch finishes in 10s.
+      There's no reversal after 10s, as the old code has been released by then.
+
+      Patching, from 0s to 10s
+              1 on the old code at the start
+              1 forked on it
+              0 switched at once
+              2 switched later
+              0 exited without switching
+              0 still on the old code, so it's released
+
+        Last to leave the old code
+          init: switched at 10s
+              longest delay: blocked for 9s in read (s.txt:13)
+
+      """,
+  }
 }
 
 test "a child is named after its parent, and identical holdouts are counted" with scenarios {

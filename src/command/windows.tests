@@ -165,6 +165,67 @@ test "a window with reversals, of which one is held up" with scenarios {
     }
 }
 
+test "a task that wakes just as the last start's reversal begins holds it up" with scenarios {
+  scenario = """
+    routine read
+    replace read
+    task mount
+      call read
+        block 1h
+    task audit
+      sleep 25s
+      call read
+        block forever
+    """
+  options = "--window 20s --step 10s --reverse-after 5s --limit 30s"
+  expect run_scenario(scenario, options) == CommandResult {
+    exit_code: 1,
+    stdout: """
+      The patch finishes from 0 of 3 starts.
+      The worst start is 20s.
+
+      Starts
+          0s to 10s: reversed
+          20s: stuck
+
+      Holding up the patch
+          mount in read: 3 starts
+
+      Holding up the reversal
+          audit in read: 1 start
+
+      With --patch-at 20s
+      The patch hasn't finished after 5s: it's held up by 1 task.
+      The reversal will never finish: after 30s it's held up by 1 task, and 1 will never switch.
+
+      Patching, from 20s to 25s
+              2 on the old code at the start
+              0 forked on it
+              1 switched at once
+              0 switched later
+              0 exited without switching
+              1 still on the old code, so it's kept
+
+        Holdouts, with * on replaced routines
+          mount: blocked until 3600s (s.txt:5)
+            * read (old)
+
+      Reversing, from 25s to 55s
+              1 on the new code at the start
+              0 forked on it
+              0 switched at once
+              0 switched later
+              0 exited without switching
+              1 still on the new code, so it's kept
+
+        Holdouts, with * on replaced routines
+          audit: blocked forever (s.txt:9), will never switch
+            * read (new)
+
+      """,
+  }
+}
+
 test "a window in which no start finishes, and some are stuck" with scenarios {
   scenario = """
     routine outer calls inner
