@@ -1,6 +1,8 @@
 import random
 import ./helpers { program_of }
-import ./rehearsal { Plan, Transition }
+import ./outcome { Transition }
+import ./plan { Plan }
+import ./rehearsal
 import ./worlds { plan_for, random_world, world_of_daemons, world_of_servers }
 
 // All that a window uses of a patch or a reversal, and more of each holdout.

@@ -1,6 +1,7 @@
 // How a rehearsal ends, in the terms that a window's report and the exit code use.
+import ./outcome { Outcome }
+import ./plan { Plan }
 import ./program { Program }
-import ./rehearsal { Outcome, Plan }
 
 // From best to worst.
 pub table Ending | label: Str | exit_code: u8 {

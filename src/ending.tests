@@ -1,5 +1,6 @@
 import ./helpers { program_of }
-import ./rehearsal { Kill, Plan }
+import ./plan { Kill, Plan }
+import ./rehearsal
 
 // Patches `read` at 0s, with one task that takes these steps in it at once, and one that takes the
 // others in it from 1us, on the new code.

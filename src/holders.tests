@@ -1,5 +1,6 @@
 import ./helpers { program_of }
-import ./rehearsal { Plan }
+import ./plan { Plan }
+import ./rehearsal
 
 const graph =
   "routine sys calls read write\nroutine read calls write\nreplace read\nreplace write\n"

@@ -5,8 +5,9 @@ import system
 import ./compile { Source }
 import ./ending { Ending }
 import ./nudge { Period }
+import ./plan { Kill, Plan }
 import ./program { Mistake, Program }
-import ./rehearsal { Kill, Plan }
+import ./rehearsal
 import ./report
 import ./window { Window }
 

@@ -1,7 +1,8 @@
 // A plain model, written from README.md. All the tasks move together, a microsecond at a time. It
 // has no instructions, masks or counts of users, and shares no code with the real rehearsal.
 // report.tests compares the two.
-import ./rehearsal { Kill, Plan, Tally }
+import ./outcome { Tally }
+import ./plan { Kill, Plan }
 import ./worlds { Line, Step, World }
 
 // `again` is what's left of a loop that has begun.

@@ -1,6 +1,6 @@
 // Words the model's results as the command should, with none of the real report's code.
 import ./model { Process, Summary }
-import ./rehearsal { Plan }
+import ./plan { Plan }
 import ./worlds { World }
 
 // `printed` only settles the order of twins, which is left open: see `add_in_order`.

@@ -2,7 +2,7 @@
 // keeps every result, and shares no code with the real survey.
 import ./model { Summary, modeled }
 import ./model_report { expected_report, show, verdict }
-import ./rehearsal { Plan }
+import ./plan { Plan }
 import ./worlds { World }
 
 const best_to_worst: List<Text> = ["finishes", "reversed", "held up", "stuck"]

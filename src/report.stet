@@ -1,8 +1,9 @@
 // Words the result of a rehearsal for the change office.
 import printf
 import ./holders { Holders }
+import ./outcome { Outcome, Transition }
+import ./plan { Plan }
 import ./program { Activity, Micros, Program, ScriptId, endless }
-import ./rehearsal { Outcome, Plan, Transition }
 import ./slowest { Latecomer }
 import ./task { Delay, Spend, Task }
 import ./victims { Victims }

@@ -7,8 +7,10 @@ import ./bystanders
 import ./ending { Ending }
 import ./holders { Holders }
 import ./nudge { Period }
+import ./outcome { Outcome }
+import ./plan { Plan }
 import ./program { Micros, Program, Span }
-import ./rehearsal { Outcome, Plan, Unpatched }
+import ./rehearsal { Unpatched }
 import ./victims { Victims }
 
 // It opens at the plan's `patch_at`.

@@ -1,6 +1,6 @@
 import random
 import ./helpers { program_of }
-import ./rehearsal { Kill, Plan }
+import ./plan { Kill, Plan }
 import ./worlds { plan_for, random_world, with_crowds, world_of_servers }
 
 // Surveys a patch of `read`, from each microsecond of a window.

@@ -1,7 +1,7 @@
 // Makes small random scenarios, as trees and as text. Times are a few microseconds, so that steps,
 // nudges and deadlines often fall on the same instant.
 import random { Rng }
-import ./rehearsal { Kill, Plan }
+import ./plan { Kill, Plan }
 
 // Where a step is in the scenario's text. It's 0 until that has been written.
 pub type Line = Int

@@ -4,7 +4,7 @@ import server/scenarios { CommandResult, run_command, write_file }
 import ../model
 import ../model_report { expected_report }
 import ../model_window { expected_window_report, modeled_starts, worst_of }
-import ../rehearsal { Plan }
+import ../plan { Plan }
 import ../worlds { plan_for, random_world }
 import ./tool { refusal, with_tool }
 

@@ -1,0 +1,28 @@
+// What a rehearsal is asked to do.
+import ./nudge { Period }
+import ./program { Length, Program, Span }
+import ./task { Task }
+
+// Which tasks may be killed, and how long after the patch starts. Every start of a window shares
+// the names.
+pub data Kill { names: Frozen<Set<Text>>, after: Length }
+
+pub fn Kill.is_for(self, program: Program, task: Task) -> Bool {
+  @names.has(program.scripts[task.script].name)
+}
+
+// The same for claims, which is written apart so that it checks it.
+pub spec fn Kill.has_name_of(self, program: Program, task: Task) -> Bool {
+  program.scripts.get(task.script) is some(script) and @names.has(script.name)
+}
+
+pub data Plan {
+  patch_at: Span = 0,
+  limit: Span,
+  nudge_every: Period? = none,
+  reverse_after: Span? = none,
+  kill: Kill? = none,
+  slowest: Size = 10,  // How many latecomers to keep.
+}
+
+pub fn Plan.has_nudges(self) -> Bool { @nudge_every is not none }
