@@ -1,51 +1,10 @@
-// Runs a kernel up to the patch, and then moves its tasks over.
-//
-// Tasks don't wait for each other, so there's no queue of events. Each task in turn is run through
-// a whole phase, and one that has switched can be left where it is. The transition ends at the
-// latest time at which a task left the code that's being replaced.
-//
-// Tasks are taken from the end of the table, and a child has its turn as soon as it's forked. So a
-// removal only moves a task that has had its turn, and short-lived children don't pile up.
-part proofs/rehearsal
-
+// Rehearses a plan: runs a kernel up to the patch, applies the patch, and reverses it if need be.
 import ./kernel { Kernel }
-import ./nudge { Nudger, Period }
-import ./outcome { Outcome, Tally, Transition, is_held }
-import ./plan { Kill, Plan }
-import ./program { Micros, Program, ScriptId, Span, Version }
-import ./slowest { Departure, Latecomer, Slowest }
-import ./task { Pause, Task, Watch }
-
-type Phase {
-  target: Version,
-  start: Micros,
-  deadline: Micros,
-  nudge_every: Period?,
-  kill: Kill? = none,
-  slowest: Size,
-  is_last: Bool = true,  // Otherwise a reversal may follow, and need the tasks that switch.
-}
-
-// When a task will be killed if it's still pending, unless it's forked too late or time runs out.
-fn Phase.kill_time(self, program: Program, task: Task) -> Micros? {
-  kill = try @kill
-  time = @start + kill.after
-  if (task.forked_at else 0) <= time <= @deadline and kill.is_for(program, task) {
-    time
-  } else {
-    none
-  }
-}
-
-// A child that was never made couldn't hold anything up, so every other claim would still be true.
-spec fn has_child_for_each_fork() -> Bool {
-  Kernel.fork.calls.size == Task.run.calls.count(call => call.result is :forked(_))
-}
-
-// Whether the script of every task that has been killed is among these.
-spec fn has_each_victim(victims: Set<ScriptId>) -> Bool {
-  every Task.kill(victim, _) returned _ { victims.has(victim.script) }
-}
+import ./outcome { Outcome }
+import ./plan { Plan }
+import ./program { Micros, Program, Span }
+import ./scheduler { Phase, advance, has_run_from, transition }
+import ./task { Task }
 
 pub fn rehearse(program: Program, plan: Plan) -> Outcome {
   claim result.carries_out(plan)
@@ -139,228 +98,4 @@ fn will_finish(kernel: Kernel, program: Program, phase: Phase) -> Bool {
 
   var holding_up = kernel.with_only(phase.start, task => not task.stack.is_safe())
   transition(edit holding_up, program, phase).is_released
-}
-
-// Runs every task up to a time, and switches none.
-fn advance(edit kernel: Kernel, program: Program, until: Micros) {
-  claim keeps(old kernel, kernel, 0, until) and has_run_from(kernel, 0, until)
-
-  for index in reverse 0..kernel.tasks.size { advance_family(edit kernel, program, index, until) }
-}
-
-// The same, for one task and each child that it forks.
-fn advance_family(edit kernel: Kernel, program: Program, eldest: Size, until: Micros) {
-  proved require eldest < kernel.tasks.size
-  spec had_run = has_run_from(old kernel, eldest + 1, until)
-  spec has_switched = (old kernel).tasks[eldest].stack.version == (old kernel).target
-  claim keeps(old kernel, kernel, eldest, until)
-  claim if had_run { has_run_from(kernel, eldest, until) }
-  claim if has_switched { kernel.pending() == (old kernel).pending() }
-  claim if has_switched { stays_settled(old kernel, kernel, eldest) }
-  claim has_child_for_each_fork()
-
-  var index = eldest, ancestors = List<Size>()
-  loop {
-    invariant keeps(old kernel, kernel, eldest, until) and eldest <= index < kernel.tasks.size
-    invariant if had_run {
-      every at in eldest..kernel.tasks.size {
-        at == index or ancestors.has(at) or kernel.tasks[at].clock > until
-      }
-    }
-
-    invariant if has_switched {
-      kernel.pending() == (old kernel).pending()
-        and kernel.tasks[index].stack.version == kernel.target
-        and every ancestor in ancestors { kernel.tasks[ancestor].stack.version == kernel.target }
-    }
-
-    invariant if has_switched { stays_settled(old kernel, kernel, eldest) }
-    invariant has_child_for_each_fork()
-    invariant every ancestor in ancestors { eldest <= ancestor < index }
-    invariant every a in 0..ancestors.size {
-      every b in 0..a { ancestors[b] < ancestors[a] }
-    }
-
-    pause = kernel.run(index, program, until)
-    if pause is :forked(script) {
-      ancestors.push(index)
-      index = kernel.fork(index, program, script)
-      continue
-    }
-
-    if pause == :exited { kernel.remove(index) }
-    index = ancestors.pop() else return
-  }
-}
-
-fn transition(edit kernel: Kernel, program: Program, phase: Phase) -> Transition {
-  proved require kernel.released is none and kernel.horizon <= phase.start <= phase.deadline
-  proved require has_run_from(kernel, 0, phase.start)
-  claim result.is_released == result.holdouts.is_empty()
-  claim result.holdouts == kernel.tasks.filter(each => each.stack.version != phase.target)
-  claim result.covers(phase.target, phase.start, phase.deadline) and result.names_its_holdouts()
-  claim result.is_released == (kernel.released is not none)
-  claim result.all_tasks == kernel.tasks + kernel.exited + kernel.set_aside
-  claim if result.is_released { result.ends_with_last_step() }
-  claim kernel.horizon <= phase.deadline
-  claim has_each_victim(result.victims)
-  claim before Task.kill(victim, now) { phase.may_kill(program, victim, now) }
-
-  Phase { target, start, deadline, .. } = phase
-  kernel.aim_at(target, start)
-  spec aimed = kernel
-  var record = Transition {
-    target,
-    start,
-    end: start,
-    tally: Tally { at_start: kernel.pending() },
-    slowest: Slowest.new(phase.slowest),
-  }
-
-  for index in reverse 0..kernel.tasks.size {
-    invariant keeps(aimed, kernel, index, deadline)
-    invariant record.target == target and record.start == start
-    invariant is_settled_from(kernel, index, deadline)
-    invariant record.tally.leaves(kernel.pending())
-    invariant has_each_victim(record.victims)
-
-    if kernel.tasks[index].stack.version == target { continue }
-    if kernel.tasks[index].stack.is_safe() {
-      kernel.switch(index, start)
-      record.tally.switched_at_once += 1
-    } else {
-      follow(edit kernel, program, index, phase, edit record)
-    }
-  }
-
-  record.is_released = kernel.try_release()
-  record.end = if record.is_released { kernel.vacated_at } else { deadline }
-  record.all_tasks = proof_only(kernel.tasks + kernel.exited + kernel.set_aside)
-  record.holdouts = kernel.tasks.filter(each => each.stack.version != target)
-  record
-}
-
-type Follower { index: Size, watch: Watch }
-
-// Runs a pending task, and each child that it forks, until it switches, exits or dies, or time runs
-// out.
-fn follow(
-  edit kernel: Kernel,
-  program: Program,
-  eldest: Size,
-  phase: Phase,
-  edit record: Transition,
-) {
-  proved require eldest < kernel.tasks.size and kernel.tasks[eldest].last_step() <= phase.start
-  proved require kernel.target == phase.target and kernel.tasks[eldest].holds_up(kernel.target)
-  proved require is_settled_from(kernel, eldest + 1, phase.deadline)
-  proved require record.tally.leaves(kernel.pending())
-  claim record.tally.leaves(kernel.pending())
-  claim is_settled_from(kernel, eldest, phase.deadline)
-  claim keeps(old kernel, kernel, eldest, phase.deadline)
-  claim record.target == old record.target and record.start == old record.start
-  claim has_each_victim(record.victims) and record.victims.has_all(old record.victims)
-  claim has_child_for_each_fork()
-  claim before Task.kill(victim, now) { phase.may_kill(program, victim, now) }
-
-  nudger = Nudger.new(phase.start, phase.nudge_every)
-  var family: List<Follower> = [
-    Follower { index: eldest, watch: Watch { nudger, joined_at: phase.start } },
-  ]
-  while family.pop() is some(follower) {
-    invariant keeps(old kernel, kernel, eldest, phase.deadline)
-    invariant record.target == old record.target and record.start == old record.start
-    invariant every a in 0..family.size {
-      every b in 0..a { family[b].index < family[a].index }
-    }
-
-    invariant every each in family { eldest <= each.index and can_go_on(kernel, each) }
-    invariant every each in family { is_short_of_kill(kernel.tasks[each.index], program, phase) }
-    invariant record.tally.leaves(kernel.pending())
-    invariant has_each_victim(record.victims) and record.victims.has_all(old record.victims)
-    invariant has_child_for_each_fork()
-    invariant every at in eldest..kernel.tasks.size {
-      is_settled(kernel.tasks[at], kernel.target, phase.deadline)
-        or any each in family { each.index == at }
-    }
-
-    index = follower.index
-    var watch = follower.watch
-    pause = take_turn(edit kernel, program, index, phase, edit watch)
-    if kernel.tasks[index].is_killed { record.victims.add(kernel.tasks[index].script) }
-    prove is_settled_from(kernel, index + 1, phase.deadline)
-    match pause {
-      :forked(script) => {
-        record.tally.forked += 1
-        child = kernel.fork(index, program, script)
-        family.push(Follower { index, watch })
-        family.push(Follower { index: child, watch: Watch { nudger: watch.nudger.for_child() } })
-      }
-      :safe => {
-        record.note_departure(kernel.tasks[index], watch, :switched)
-        kernel.switch(index, kernel.tasks[index].clock)
-        if index != eldest { clear_away(edit kernel, program, index, phase) }
-        prove is_settled_from(kernel, index, phase.deadline)
-      }
-      :exited => {
-        departure: Departure = if kernel.tasks[index].is_killed { :killed } else { :exited }
-        record.note_departure(kernel.tasks[index], watch, departure)
-        kernel.remove(index)
-      }
-      :out_of_time => record.tally.nudges += watch.nudger.woken
-    }
-  }
-}
-
-// A holdout may fork millions of children, which mustn't pile up once they've switched. What one
-// does from then on only matters to a reversal, and may be far more work than the patch itself.
-fn clear_away(edit kernel: Kernel, program: Program, child: Size, phase: Phase) {
-  proved require child < kernel.tasks.size and kernel.tasks[child].stack.version == kernel.target
-  proved require is_settled_from(kernel, child + 1, phase.deadline)
-  claim keeps(old kernel, kernel, child, phase.deadline)
-  claim kernel.pending() == (old kernel).pending()
-  claim is_settled_from(kernel, child, phase.deadline)
-  claim has_child_for_each_fork()
-
-  if phase.is_last {
-    kernel.put_aside(child)
-  } else {
-    advance_family(edit kernel, program, child, phase.deadline)
-  }
-}
-
-// Runs a pending task until its next pause, and kills it if the kill comes first.
-fn take_turn(
-  edit kernel: Kernel,
-  program: Program,
-  index: Size,
-  phase: Phase,
-  edit watch: Watch,
-) -> Pause {
-  proved require kernel.target == phase.target and can_go_on(kernel, Follower { index, watch })
-  proved require is_short_of_kill(kernel.tasks[index], program, phase)
-  claim keeps(old kernel, kernel, index, phase.deadline)
-  claim kernel.tasks.size == (old kernel).tasks.size and kernel.pending() == (old kernel).pending()
-  claim every at, each in kernel.tasks { at == index or identical(each, (old kernel).tasks[at]) }
-  claim has_paused(kernel.tasks[index], result, kernel.target, phase.deadline)
-  claim if result is :forked(_) {
-    can_go_on(kernel, Follower { index, watch })
-      and is_short_of_kill(kernel.tasks[index], program, phase)
-  }
-
-  claim every Task.kill(victim, _) returned _ {
-    kernel.tasks[index].is_killed and kernel.tasks[index].script == victim.script
-  }
-
-  claim Task.run.calls.count(call => call.result is :forked(_)) == Int(result is :forked(_))
-  claim before Task.kill(victim, now) { phase.may_kill(program, victim, now) }
-
-  watch.kill_at = phase.kill_time(program, kernel.tasks[index])
-  pause = kernel.run_pending(index, program, watch.kill_at else phase.deadline, edit watch)
-  if pause == :out_of_time and watch.kill_at is some(now) {
-    kernel.kill(index, now)
-    return kernel.run(index, program, phase.deadline)
-  }
-
-  pause
 }

@@ -1,7 +1,8 @@
 import random { Rng }
 import ./helpers { program_of }
-import ./program { Activity }
-import ./worlds { random_plan, random_world, world_of_daemons }
+import ./outcome { Tally, Transition }
+import ./plan { Kill }
+import ./program { Activity, Version }
 
 const second = 1_000_000
 const graph = "routine sys calls read other\nroutine read calls wait read\nreplace read\n"
@@ -113,80 +114,6 @@ test "a child misses the nudge that woke its parent" {
     == 30 * second
 }
 
-test "children that switch and then exit don't pile up in the table" {
-  server = "task a\n call read\n  repeat 1000\n   run 1ms\n   fork c\n    unwind\n    run 1ms"
-  compiled = program_of(graph + server)
-  var kernel = Kernel.boot(compiled)
-  advance(edit kernel, compiled, 0)
-  is_last = each(true, false)
-  phase = Phase {
-    target: :new,
-    start: 0,
-    deadline: 60 * second,
-    nudge_every: none,
-    slowest: 0,
-    is_last,
-  }
-
-  expect transition(edit kernel, compiled, phase).tally.forked == 1000
-  expect kernel.tasks.size == 1
-}
-
-test "a child that has switched isn't followed to the limit, long after the patch has finished" {
-  daemon = """
-    task init
-      call read
-        run 1s
-        fork server
-          unwind
-          repeat forever
-            run 100ms
-            fork session
-              sleep 1h
-    """
-  compiled = program_of(graph + daemon)
-  var kernel = Kernel.boot(compiled)
-  advance(edit kernel, compiled, 0)
-  phase = Phase { target: :new, start: 0, deadline: 600 * second, nudge_every: none, slowest: 0 }
-  expect transition(edit kernel, compiled, phase).end == second
-  expect kernel.tasks.size < 20
-}
-
-// Moves a copy of the kernel's tasks, and returns how far each one that's left has been run.
-fn clocks_after(kernel: Kernel, compiled: Program, phase: Phase, limit: Micros) -> List<Micros> {
-  var moved = copy kernel
-  _ = transition(edit moved, compiled, Phase { ..phase, deadline: phase.start + limit })
-  moved.tasks.map(task => task.clock)
-}
-
-test "a patch or a reversal that finishes early takes the same work, however long the limit is" {
-  set_time_limit(120s)
-  var finished = Map<Version, Int>()
-  for seed in 0..5000 {
-    var rng = random.new(seed)
-    world = if seed % 2 == 0 { random_world(edit rng) } else { world_of_daemons(edit rng) }
-    compiled = program_of(world.text())
-    Plan { patch_at, limit, nudge_every, slowest, .. } = random_plan(edit rng)
-    var kernel = Kernel.boot(compiled)
-    for (target, start) in [(Version.new, patch_at), (Version.old, patch_at + limit)] {
-      advance(edit kernel, compiled, start)
-      before = kernel
-      phase = Phase { target, start, deadline: start + limit, nudge_every, slowest }
-      moved = transition(edit kernel, compiled, Phase { ..phase, is_last: target == :old })
-      if not moved.is_released { continue }
-      for longer in [200, 250] {
-        expect clocks_after(before, compiled, phase, longer)
-          == clocks_after(before, compiled, phase, moved.end - start)
-      }
-
-      finished.increment(target)
-      break
-    }
-  }
-
-  expect finished[:new] >= 500 and finished[:old] >= 100
-}
-
 fn reversing(tasks: Str) -> Outcome {
   rehearse(program_of(graph + tasks), Plan { ..nudging, reverse_after: 20 * second })
 }
@@ -241,18 +168,6 @@ test "a killed task whose block outlasts the patch is a holdout, and isn't count
   patch = patching("task a\n call read\n  block 61s", killing(["a"], 10))
   expect patch.holdouts.map(held => held.clock) == [61 * second]
   expect patch.tally == Tally { at_start: 1 }
-}
-
-test "a killed task that outlasts the patch still dies if the kernel runs on" {
-  compiled = program_of(graph + "task a\n call read\n  block 20s\n  fork c\n   run 1h\n  run 1h")
-  var kernel = Kernel.boot(compiled)
-  advance(edit kernel, compiled, 0)
-  kernel.aim_at(:new, 0)
-  kernel.kill(0, second)
-  advance(edit kernel, compiled, 20 * second - 1)
-  expect kernel.pending() == 1
-  advance(edit kernel, compiled, 20 * second)
-  expect kernel.tasks.is_empty()
 }
 
 test "the kill spares a task that isn't named, or has switched" {

@@ -1,5 +1,5 @@
 // Terms for proving that every task has its turn, although removals move tasks about in the table.
-part of rehearsal
+part of scheduler
 
 // What running some tasks up to a time leaves alone, which includes the first `count` tasks.
 spec fn keeps(before: Kernel, after: Kernel, count: Int, until: Micros) -> Bool {
@@ -12,7 +12,7 @@ spec fn keeps(before: Kernel, after: Kernel, count: Int, until: Micros) -> Bool 
 }
 
 // Whether the tasks from index `first` on have taken all their steps that are due by `until`.
-spec fn has_run_from(kernel: Kernel, first: Int, until: Micros) -> Bool {
+pub spec fn has_run_from(kernel: Kernel, first: Int, until: Micros) -> Bool {
   every at, each in kernel.tasks { at < first or each.clock > until }
 }
 
@@ -61,7 +61,7 @@ spec fn has_paused(task: Task, pause: Pause, target: Version, deadline: Micros) 
 }
 
 // The rule for a kill that `Unpatched.rehearse` claims, in the terms of one phase.
-spec fn Phase.may_kill(self, program: Program, victim: Task, now: Micros) -> Bool {
+pub spec fn Phase.may_kill(self, program: Program, victim: Task, now: Micros) -> Bool {
   @kill is some(kill)
     and kill.has_name_of(program, victim)
     and now == @start + kill.after
