@@ -1,6 +1,6 @@
 // What a rehearsal is asked to do.
 import ./nudge { Period }
-import ./program { Length, Program, Span }
+import ./program { Length, Micros, Program, Span }
 import ./task { Task }
 
 // Which tasks may be killed, and how long after the patch starts. Every start of a window shares
@@ -26,3 +26,6 @@ pub data Plan {
 }
 
 pub fn Plan.has_nudges(self) -> Bool { @nudge_every is not none }
+
+// When the patch is given up, and any reversal starts.
+pub fn Plan.patch_deadline(self) -> Micros { @patch_at + (@reverse_after else @limit) }

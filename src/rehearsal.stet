@@ -3,7 +3,7 @@ import ./kernel { Kernel }
 import ./outcome { Outcome }
 import ./plan { Plan }
 import ./program { Micros, Program, Span }
-import ./scheduler { Phase, advance, has_run_from, transition }
+import ./scheduler { ChildFate, Phase, advance, has_run_from, transition }
 import ./task { Task }
 
 pub fn rehearse(program: Program, plan: Plan) -> Outcome {
@@ -57,45 +57,33 @@ pub fn Unpatched.rehearse(take self, program: Program, plan: Plan) -> Outcome {
   }
 
   var kernel = take @kernel
-  var forward = Phase {
-    target: :new,
-    start: plan.patch_at,
-    deadline: plan.patch_at + (plan.reverse_after else plan.limit),
-    nudge_every: plan.nudge_every,
-    kill: plan.kill,
-    slowest: plan.slowest,
+  child_fate: ChildFate = if reversal_needs_children(kernel, program, plan) {
+    :run_on
+  } else {
+    :set_aside
   }
 
-  // Looking ahead takes time, and only makes a difference to the children of a pending task.
-  if plan.reverse_after is not none {
-    may_fork =
-      kernel.tasks.any(task => not task.stack.is_safe() and program.scripts[task.script].has_fork)
-    forward.is_last = may_fork and will_finish(kernel, program, forward)
-  }
-
-  patch = transition(edit kernel, program, forward)
+  patch = transition(edit kernel, program, Phase.patch(plan, child_fate))
   if patch.is_released or plan.reverse_after is none { return Outcome { patch } }
 
   // The tasks that were left where they switched now have to catch up.
-  advance(edit kernel, program, forward.deadline)
-  backward = Phase {
-    ..forward,
-    target: :old,
-    start: forward.deadline,
-    deadline: forward.deadline + plan.limit,
-    kill: none,
-    is_last: true,
-  }
-
-  Outcome { patch, reversal: transition(edit kernel, program, backward) }
+  advance(edit kernel, program, plan.patch_deadline())
+  Outcome { patch, reversal: transition(edit kernel, program, Phase.reversal(plan)) }
 }
 
-// Tries a transition on a copy of just the tasks that hold it up, which are all that decide it.
-fn will_finish(kernel: Kernel, program: Program, phase: Phase) -> Bool {
-  proved require kernel.horizon <= phase.start <= phase.deadline
-  proved require has_run_from(kernel, 0, phase.start)
-  claim before Task.kill(victim, now) { phase.may_kill(program, victim, now) }
+// Whether a task that holds up the patch may fork, and the patch will be reversed. To find that out
+// in advance, it's tried on a copy of just the tasks that hold it up, which are all that decide it.
+fn reversal_needs_children(kernel: Kernel, program: Program, plan: Plan) -> Bool {
+  proved require kernel.horizon <= plan.patch_at and has_run_from(kernel, 0, plan.patch_at)
+  claim before Task.kill(victim, now) {
+    Phase.patch(plan, :set_aside).may_kill(program, victim, now)
+  }
 
-  var holding_up = kernel.with_only(phase.start, task => not task.stack.is_safe())
-  transition(edit holding_up, program, phase).is_released
+  if plan.reverse_after is none { return false }
+  may_fork =
+    kernel.tasks.any(task => not task.stack.is_safe() and program.scripts[task.script].has_fork)
+  if not may_fork { return false }
+
+  var holding_up = kernel.with_only(plan.patch_at, task => not task.stack.is_safe())
+  not transition(edit holding_up, program, Phase.patch(plan, :set_aside)).is_released
 }

@@ -12,7 +12,7 @@ part proofs/scheduler
 import ./kernel { Kernel }
 import ./nudge { Nudger, Period }
 import ./outcome { Tally, Transition, is_held }
-import ./plan { Kill }
+import ./plan { Kill, Plan }
 import ./program { Micros, Program, ScriptId, Version }
 import ./slowest { Departure, Latecomer, Slowest }
 import ./task { Pause, Task, Watch }
@@ -25,7 +25,35 @@ pub data Phase {
   nudge_every: Period?,
   kill: Kill? = none,
   slowest: Size,
-  is_last: Bool = true,  // Otherwise a reversal may follow, and need the tasks that switch.
+  child_fate: ChildFate,
+}
+
+// What's done with a pending task's child once it has switched. A holdout may fork millions, which
+// mustn't pile up in the table. Running one on to the deadline lets it exit, but may be far more
+// work than the patch itself. So it's set aside, unless a reversal will need it.
+pub type ChildFate = set_aside | run_on
+
+pub fn Phase.patch(plan: Plan, child_fate: ChildFate) -> Phase {
+  Phase {
+    target: :new,
+    start: plan.patch_at,
+    deadline: plan.patch_deadline(),
+    nudge_every: plan.nudge_every,
+    kill: plan.kill,
+    slowest: plan.slowest,
+    child_fate,
+  }
+}
+
+pub fn Phase.reversal(plan: Plan) -> Phase {
+  Phase {
+    target: :old,
+    start: plan.patch_deadline(),
+    deadline: plan.patch_deadline() + plan.limit,
+    nudge_every: plan.nudge_every,
+    slowest: plan.slowest,
+    child_fate: :set_aside,
+  }
 }
 
 // When a task will be killed if it's still pending, unless it's forked too late or time runs out.
@@ -221,8 +249,6 @@ fn follow(
   }
 }
 
-// A holdout may fork millions of children, which mustn't pile up once they've switched. What one
-// does from then on only matters to a reversal, and may be far more work than the patch itself.
 fn clear_away(edit kernel: Kernel, program: Program, child: Size, phase: Phase) {
   proved require child < kernel.tasks.size and kernel.tasks[child].stack.version == kernel.target
   proved require is_settled_from(kernel, child + 1, phase.deadline)
@@ -231,10 +257,9 @@ fn clear_away(edit kernel: Kernel, program: Program, child: Size, phase: Phase) 
   claim is_settled_from(kernel, child, phase.deadline)
   claim has_child_for_each_fork()
 
-  if phase.is_last {
-    kernel.put_aside(child)
-  } else {
-    advance_family(edit kernel, program, child, phase.deadline)
+  match phase.child_fate {
+    :set_aside => kernel.put_aside(child)
+    :run_on => advance_family(edit kernel, program, child, phase.deadline)
   }
 }
 

@@ -12,16 +12,7 @@ test "children that switch and then exit don't pile up in the table" {
   compiled = program_of(graph + server)
   var kernel = Kernel.boot(compiled)
   advance(edit kernel, compiled, 0)
-  is_last = each(true, false)
-  phase = Phase {
-    target: :new,
-    start: 0,
-    deadline: 60 * second,
-    nudge_every: none,
-    slowest: 0,
-    is_last,
-  }
-
+  phase = Phase.patch(Plan { limit: 60 * second }, each(ChildFate.all))
   expect transition(edit kernel, compiled, phase).tally.forked == 1000
   expect kernel.tasks.size == 1
 }
@@ -41,7 +32,7 @@ test "a child that has switched isn't followed to the limit, long after the patc
   compiled = program_of(graph + daemon)
   var kernel = Kernel.boot(compiled)
   advance(edit kernel, compiled, 0)
-  phase = Phase { target: :new, start: 0, deadline: 600 * second, nudge_every: none, slowest: 0 }
+  phase = Phase.patch(Plan { limit: 600 * second }, :set_aside)
   expect transition(edit kernel, compiled, phase).end == second
   expect kernel.tasks.size < 20
 }
@@ -49,7 +40,8 @@ test "a child that has switched isn't followed to the limit, long after the patc
 // Moves a copy of the kernel's tasks, and returns how far each one that's left has been run.
 fn clocks_after(kernel: Kernel, compiled: Program, phase: Phase, limit: Micros) -> List<Micros> {
   var moved = copy kernel
-  _ = transition(edit moved, compiled, Phase { ..phase, deadline: phase.start + limit })
+  limited = Phase { ..phase, deadline: phase.start + limit, child_fate: :set_aside }
+  _ = transition(edit moved, compiled, limited)
   moved.tasks.map(task => task.clock)
 }
 
@@ -60,20 +52,20 @@ test "a patch or a reversal that finishes early takes the same work, however lon
     var rng = random.new(seed)
     world = if seed % 2 == 0 { random_world(edit rng) } else { world_of_daemons(edit rng) }
     compiled = program_of(world.text())
-    Plan { patch_at, limit, nudge_every, slowest, .. } = random_plan(edit rng)
+    var plan = random_plan(edit rng)
+    plan.reverse_after = plan.limit
     var kernel = Kernel.boot(compiled)
-    for (target, start) in [(Version.new, patch_at), (Version.old, patch_at + limit)] {
-      advance(edit kernel, compiled, start)
+    for phase in [Phase.patch(plan, :run_on), Phase.reversal(plan)] {
+      advance(edit kernel, compiled, phase.start)
       before = kernel
-      phase = Phase { target, start, deadline: start + limit, nudge_every, slowest }
-      moved = transition(edit kernel, compiled, Phase { ..phase, is_last: target == :old })
+      moved = transition(edit kernel, compiled, phase)
       if not moved.is_released { continue }
       for longer in [200, 250] {
         expect clocks_after(before, compiled, phase, longer)
-          == clocks_after(before, compiled, phase, moved.end - start)
+          == clocks_after(before, compiled, phase, moved.end - phase.start)
       }
 
-      finished.increment(target)
+      finished.increment(phase.target)
       break
     }
   }
