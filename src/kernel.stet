@@ -9,19 +9,19 @@ pub type Kernel {
   pub readonly released: Version? = none,
   old_users: Size,
   new_users: Size = 0,
-  pub readonly set_aside_count: Size = 0,
+  set_aside_count: Size = 0,            // For the check in `aim_at`, as only proofs have the list.
   pub readonly aimed_at: Micros = 0,    // When the tasks began to move to the target.
   pub readonly vacated_at: Micros = 0,  // That, or when a task last left the other version.
   pub readonly exited: ProofOnly<List<Task>> = proof_only([]),
-  pub readonly set_aside: ProofOnly<List<Task>> = proof_only([]),
+  pub readonly set_aside_tasks: ProofOnly<List<Task>> = proof_only([]),
   pub readonly horizon: ProofOnly<Micros> = proof_only(0),  // The furthest that a task was run to.
 }
   claim @old_users == @tasks.count(each => each.stack.version == :old)
   claim @new_users == @tasks.count(each => each.stack.version == :new)
 
   // The tasks that have been set aside have a count of their own, and stay on the target for good.
-  claim @set_aside_count == @set_aside.size
-  claim every each in @set_aside { each.stack.version == @target }
+  claim @set_aside_count == @set_aside_tasks.size
+  claim every each in @set_aside_tasks { each.stack.version == @target }
 
   // No task is on code that has been released, or will be moved to it.
   claim every each in @tasks { @released != each.stack.version }
@@ -33,8 +33,8 @@ pub type Kernel {
   // A task is only left out of the counts once it has exited.
   claim every each in @exited { each.has_exited }
   claim every method {
-    @tasks.size + @set_aside.size + @exited.size
-      >= old @tasks.size + old @set_aside.size + old @exited.size
+    @tasks.size + @set_aside_tasks.size + @exited.size
+      >= old @tasks.size + old @set_aside_tasks.size + old @exited.size
   }
 
   // No task that has left the other version took a step on it after `vacated_at`.
@@ -42,7 +42,7 @@ pub type Kernel {
     each.stack.version != @target or each.last_step_on(@target.other()) <= @vacated_at
   }
   claim every each in @exited { each.last_step_on(@target.other()) <= @vacated_at }
-  claim every each in @set_aside { each.last_step_on(@target.other()) <= @vacated_at }
+  claim every each in @set_aside_tasks { each.last_step_on(@target.other()) <= @vacated_at }
 
   // One took a step on it just then, unless none had to.
   claim @aimed_at <= @vacated_at
@@ -51,11 +51,11 @@ pub type Kernel {
       each.stack.version == @target and each.last_step_on(@target.other()) == @vacated_at
     })
     or (any each in @exited { each.last_step_on(@target.other()) == @vacated_at })
-    or (any each in @set_aside { each.last_step_on(@target.other()) == @vacated_at })
+    or (any each in @set_aside_tasks { each.last_step_on(@target.other()) == @vacated_at })
 
   claim every each in @tasks { each.last_step() <= @horizon }
   claim every each in @exited { each.last_step() <= @horizon }
-  claim every each in @set_aside { each.last_step() <= @horizon }
+  claim every each in @set_aside_tasks { each.last_step() <= @horizon }
 
 pub fn Kernel.boot(program: Program) -> Kernel {
   claim result.released is none and result.horizon == 0
@@ -83,6 +83,8 @@ pub fn Kernel.with_only(self, now: Micros, is_kept: pure fn(Task) -> Bool) -> Ke
   }
 }
 
+// Starts a transition. A task that has been set aside is in neither version's count, so another
+// transition could release the code that it's on. That none has been is checked at run time.
 pub fn Kernel.aim_at(edit self, target: Version, now: Micros) {
   require @set_aside_count == 0
   proved require @released is none and @horizon <= now
@@ -176,12 +178,12 @@ pub fn Kernel.remove(edit self, index: Size) {
 
 // Takes a task that has switched out of the table, when no transition will follow this one. It's
 // never run again. The last task takes its index.
-pub fn Kernel.put_aside(edit self, index: Size) {
+pub fn Kernel.set_aside(edit self, index: Size) {
   proved require index < @tasks.size and @tasks[index].stack.version == @target
   claim @pending() == (old self).pending()
 
   settled = @tasks.swap_remove(index)
-  @set_aside = proof_only(@set_aside + [settled])
+  @set_aside_tasks = proof_only(@set_aside_tasks + [settled])
   @set_aside_count += 1
   if @target == :old { @old_users -= 1 } else { @new_users -= 1 }
 }

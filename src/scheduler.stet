@@ -137,7 +137,7 @@ pub fn transition(edit kernel: Kernel, program: Program, phase: Phase) -> Transi
   claim result.holdouts == kernel.tasks.filter(each => each.stack.version != phase.target)
   claim result.covers(phase.target, phase.start, phase.deadline) and result.names_its_holdouts()
   claim result.is_released == (kernel.released is not none)
-  claim result.all_tasks == kernel.tasks + kernel.exited + kernel.set_aside
+  claim result.all_tasks == kernel.tasks + kernel.exited + kernel.set_aside_tasks
   claim if result.is_released { result.ends_with_last_step() }
   claim kernel.horizon <= phase.deadline
   claim has_each_victim(result.victims)
@@ -172,7 +172,7 @@ pub fn transition(edit kernel: Kernel, program: Program, phase: Phase) -> Transi
 
   record.is_released = kernel.try_release()
   record.end = if record.is_released { kernel.vacated_at } else { deadline }
-  record.all_tasks = proof_only(kernel.tasks + kernel.exited + kernel.set_aside)
+  record.all_tasks = proof_only(kernel.tasks + kernel.exited + kernel.set_aside_tasks)
   record.holdouts = kernel.tasks.filter(each => each.stack.version != target)
   record
 }
@@ -236,7 +236,10 @@ fn follow(
       :safe => {
         record.note_departure(kernel.tasks[index], watch, :switched)
         kernel.switch(index, kernel.tasks[index].clock)
-        if index != eldest { clear_away(edit kernel, program, index, phase) }
+
+        // Only children make the table grow. The eldest stays where it switched, like a task that
+        // switches at once, and costs nothing more unless it has to catch up for a reversal.
+        if index != eldest { set_aside_or_run_on(edit kernel, program, index, phase) }
         prove is_settled_from(kernel, index, phase.deadline)
       }
       :exited => {
@@ -249,7 +252,7 @@ fn follow(
   }
 }
 
-fn clear_away(edit kernel: Kernel, program: Program, child: Size, phase: Phase) {
+fn set_aside_or_run_on(edit kernel: Kernel, program: Program, child: Size, phase: Phase) {
   proved require child < kernel.tasks.size and kernel.tasks[child].stack.version == kernel.target
   proved require is_settled_from(kernel, child + 1, phase.deadline)
   claim keeps(old kernel, kernel, child, phase.deadline)
@@ -258,7 +261,7 @@ fn clear_away(edit kernel: Kernel, program: Program, child: Size, phase: Phase) 
   claim has_child_for_each_fork()
 
   match phase.child_fate {
-    :set_aside => kernel.put_aside(child)
+    :set_aside => kernel.set_aside(child)
     :run_on => advance_family(edit kernel, program, child, phase.deadline)
   }
 }
