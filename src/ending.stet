@@ -23,5 +23,5 @@ pub fn Ending.of(program: Program, plan: Plan, outcome: Outcome) -> Ending {
   if outcome.patch.is_released { return :finishes }
   last = outcome.last()
   if last.is_released { return :reversed }
-  if last.count_trapped(program, plan) > 0 { :stuck } else { :held_up }
+  if last.count_stuck(program, plan) > 0 { :stuck } else { :held_up }
 }

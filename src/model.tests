@@ -54,8 +54,9 @@ fn Process.schedule(edit self, steps: [Step]) {
   for step in reverse steps { @to_do.push(:step(step)) }
 }
 
-// Whether it's already in an endless wait or loop inside a replaced routine, as NOTES.md puts it.
-pub fn Process.is_trapped(self, is_nudged: Bool) -> Bool {
+// Whether it "will never switch": it's already in an endless wait or loop inside a replaced
+// routine, which neither a nudge nor the kill would end.
+pub fn Process.is_stuck(self, is_nudged: Bool) -> Bool {
   if @is_killed or @awaits_kill { return @wakes_at is none and @doing == "block" }
   if @wakes_at is none and not (@doing == "sleep" and is_nudged) { return true }
   var depth = @stack.size

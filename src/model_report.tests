@@ -40,10 +40,10 @@ pub fn expected_report(world: World, plan: Plan, summaries: [Summary], printed: 
 pub fn verdict(plan: Plan, summary: Summary) -> Text {
   took = show(summary.end - summary.start)
   held = "it's held up by {summary.holdouts.size.with_noun("task")}"
-  trapped = summary.holdouts.count(each => each.is_trapped(plan.nudge_every is not none))
+  stuck = summary.holdouts.count(each => each.is_stuck(plan.nudge_every is not none))
   if summary.is_released { return "finishes in {took}" }
-  if trapped == 0 { return "hasn't finished after {took}: {held}" }
-  "will never finish: after {took} {held}, and {trapped.with_commas()} will never switch"
+  if stuck == 0 { return "hasn't finished after {took}: {held}" }
+  "will never finish: after {took} {held}, and {stuck.with_commas()} will never switch"
 }
 
 fn totals(summary: Summary, code: Str, has_kill: Bool) -> Text {
@@ -88,7 +88,7 @@ fn holdouts(plan: Plan, summary: Summary) -> List<Entry> {
     var text = "{name(held)}: {state(held.doing)} {until} (s:{held.line})"
     if held.is_killed { text.add(", killed but not yet dead") }
     text.add(
-      if held.is_trapped(plan.nudge_every is not none) { ", will never switch\n" } else { "\n" }
+      if held.is_stuck(plan.nudge_every is not none) { ", will never switch\n" } else { "\n" }
     )
     for (id, version) in reverse held.stack {
       text.add(if version == "" { "        r{id}\n" } else { "      * r{id} ({version})\n" })

@@ -49,7 +49,8 @@ pub fn Transition.note_departure(edit self, leaver: Task, watch: Watch, departur
   })
 }
 
-// Whether a holdout would still be one after any wait. A longer wait lets a late kill come.
+// A holdout is stuck if it's trapped, and a longer wait wouldn't bring a kill that ends the trap.
+// This alone decides whether a report says "never".
 pub fn Transition.is_stuck_on(self, program: Program, plan: Plan, holdout: Task) -> Bool {
   spec is_kill_to_come = @target == :new
     and plan.kill is some(order)
@@ -67,8 +68,7 @@ pub fn Transition.is_stuck_on(self, program: Program, plan: Plan, holdout: Task)
   not awaits_kill or holdout.is_blocked_for_good()
 }
 
-// How many of the holdouts will never switch.
-pub fn Transition.count_trapped(self, program: Program, plan: Plan) -> Size {
+pub fn Transition.count_stuck(self, program: Program, plan: Plan) -> Size {
   @holdouts.count(holdout => @is_stuck_on(program, plan, holdout))
 }
 

@@ -77,13 +77,13 @@ fn verdict(subject: Str, program: Program, plan: Plan, transition: Transition) -
   took = show(transition.end - transition.start)
   if transition.is_released { return "The {subject} finishes in {took}." }
   holdouts = transition.holdouts.size.with_noun("task")
-  trapped = transition.count_trapped(program, plan)
-  if trapped == 0 {
+  stuck = transition.count_stuck(program, plan)
+  if stuck == 0 {
     return "The {subject} hasn't finished after {took}: it's held up by {holdouts}."
   }
 
   "The {subject} will never finish: after {took} it's held up by {holdouts}, "
-    + "and {trapped.with_commas()} will never switch."
+    + "and {stuck.with_commas()} will never switch."
 }
 
 fn add_transition(edit out: Text, program: Program, plan: Plan, transition: Transition) {

@@ -54,7 +54,7 @@ fn kinds_of(plan: Plan, summary: Summary) -> List<Text> {
   if summary.tally.exited > 0 { kinds.push("exited") }
   if 0 < plan.slowest < summary.latecomers.size { kinds.push("cut short") }
   for held in summary.holdouts {
-    kinds.push_unique(if held.is_trapped(plan.has_nudges()) { "trapped" } else { "slow" })
+    kinds.push_unique(if held.is_stuck(plan.has_nudges()) { "stuck" } else { "slow" })
   }
 
   for _, tied in summary.latecomers.group_by(late => (late.left_at, late.written_at)) {
@@ -94,13 +94,13 @@ fn kinds_of_kill(plan: Plan, patch: Summary) -> Set<Text> {
   }
 
   for held in patch.holdouts.filter(each => kill.names.has(each.name)) {
-    is_trapped = held.is_trapped(plan.has_nudges())
+    is_stuck = held.is_stuck(plan.has_nudges())
     if held.is_killed {
-      kinds.add(if is_trapped { "can't die" } else { "yet to die" })
+      kinds.add(if is_stuck { "can't die" } else { "yet to die" })
     }
 
     if held.awaits_kill {
-      kinds.add(if is_trapped { "beyond a late kill" } else { "awaiting a late kill" })
+      kinds.add(if is_stuck { "beyond a late kill" } else { "awaiting a late kill" })
     }
 
     if (held.forked_at else 0) > kill_at { kinds.add("forked after the kill") }
@@ -228,27 +228,27 @@ test "what a task does once it has switched costs nothing, unless a reversal fol
     == render(program_of(quiet), plan, outcome)
 }
 
-// Checks that the trapped tasks of the last transition are still holdouts with a longer limit.
+// Checks that the stuck tasks of the last transition are still holdouts with a longer limit.
 // Returns how many there were.
-fn check_trapped(world: World, plan: Plan) -> Int {
+fn check_stuck(world: World, plan: Plan) -> Int {
   summaries = compare(world, plan)
   phase = Int(plan.reverse_after is not none)
   if phase == summaries.size { return 0 }
-  trapped = summaries[phase].holdouts
-    .filter(held => held.is_trapped(plan.has_nudges()))
+  stuck = summaries[phase].holdouts
+    .filter(held => held.is_stuck(plan.has_nudges()))
     .map(held => (held.written_at, held.forked_at))
-  if trapped.is_empty() { return 0 }
+  if stuck.is_empty() { return 0 }
 
   later = modeled(world, Plan { ..plan, limit: plan.limit + 200 })[phase].holdouts
-  for identity in trapped {
+  for identity in stuck {
     expect later.count(held => (held.written_at, held.forked_at) == identity)
-      >= trapped.count(each => each == identity)
+      >= stuck.count(each => each == identity)
   }
 
-  trapped.size
+  stuck.size
 }
 
-test "a task that's called trapped is still a holdout much later, in the model" {
+test "a task that's called stuck is still a holdout much later, in the model" {
   set_time_limit(120s)
   var in_patches = 0, in_reversals = 0
   has_kill = each(false, true)
@@ -256,8 +256,8 @@ test "a task that's called trapped is still a holdout much later, in the model" 
     var rng = random.new(seed)
     world = random_world(edit rng)
     plan = plan_for(edit rng, world, has_kill)
-    in_patches += check_trapped(world, Plan { ..plan, reverse_after: none })
-    in_reversals += check_trapped(world, Plan { ..plan, reverse_after: plan.limit })
+    in_patches += check_stuck(world, Plan { ..plan, reverse_after: none })
+    in_reversals += check_stuck(world, Plan { ..plan, reverse_after: plan.limit })
   }
 
   expect in_patches >= 200 and in_reversals >= 50

@@ -141,7 +141,8 @@ pub fn Task.kill(edit self, now: Micros) {
   if @last_spend?.activity != :block { @clock = now }
 }
 
-// Whether the task is already in a wait or a loop that will keep it in a replaced routine for good.
+// Whether the task is already in an endless wait or loop inside a replaced routine. A kill may yet
+// end that, so a trapped task needn't be stuck: see `Transition.is_stuck_on`.
 pub fn Task.is_trapped(self, is_nudged: Bool) -> Bool {
   claim result == (@waits_for_good(is_nudged) or @loops_for_good())
 

@@ -304,7 +304,7 @@ test "a kill after the limit takes nobody" with scenarios {
   }
 }
 
-test "a task that a late kill would end isn't called hopeless" with scenarios {
+test "a task that a late kill would end isn't called stuck" with scenarios {
   with_tool(() => {
     tasks = "task a\n call vfs_read\n  run forever"
     for wait in ["--limit 1m", "--reverse-after 1m"] {

@@ -78,7 +78,7 @@ test "sleepers are nudged every 15s, unless the options say otherwise" with scen
   })
 }
 
-test "an endless sleep is only called hopeless if no nudge will ever come" with scenarios {
+test "an endless sleep is only called stuck if no nudge will ever come" with scenarios {
   with_tool(() => {
     sleeper = "task t\n call vfs_read\n  sleep forever"
     early = rehearse(sleeper, "--limit 10s").stdout
