@@ -13,8 +13,8 @@ fn gist(compiled: Program, plan: Plan, transition: Transition) -> List<Text> {
     "{held.script} {held.forked_at else 0} {held.clock} {stack} {is_stuck}"
   })
 
-  victims = transition.victims.keys().sorted()
-  holdouts.sorted() + ["{transition.is_released} {transition.end} {victims}"]
+  killed = transition.killed_scripts.keys().sorted()
+  holdouts.sorted() + ["{transition.is_released} {transition.end} {killed}"]
 }
 
 fn gists(compiled: Program, plan: Plan) -> (List<Text>, List<Text>?) {

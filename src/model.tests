@@ -37,7 +37,7 @@ pub data Summary {
   tally: Tally,
   latecomers: List<Process>,
   holdouts: List<Process>,
-  victims: List<Text>,  // The name of each task that the kill took, whatever became of it.
+  killed_names: List<Text>,  // The name of each task that the kill took, whatever became of it.
 }
 
 type Model {
@@ -47,7 +47,7 @@ type Model {
   target: Text? = none,
   tally: Tally = Tally {},
   latecomers: List<Process> = [],
-  victims: List<Text> = [],
+  killed_names: List<Text> = [],
 }
 
 fn Process.schedule(edit self, steps: [Step]) {
@@ -180,7 +180,7 @@ fn Model.kill(edit self, names: Set<Text>) {
   for edit process in @processes {
     if names.has(process.name) and process.version == "old" {
       process.is_killed = true
-      @victims.push(process.name)
+      @killed_names.push(process.name)
       if process.doing != "block" { process.wakes_at = @now }
     }
   }
@@ -192,7 +192,7 @@ fn Model.transition(edit self, target: Str, limit: Int, nudge_every: Int?, kill:
   start = @now
   @target = target
   @latecomers.clear()
-  @victims.clear()
+  @killed_names.clear()
   for edit process in @processes {
     (process.nudges, process.spent, process.longest) = (0, 0, Wait {})
   }
@@ -221,7 +221,7 @@ fn Model.transition(edit self, target: Str, limit: Int, nudge_every: Int?, kill:
     tally: @tally,
     latecomers: @latecomers,
     holdouts,
-    victims: @victims,
+    killed_names: @killed_names,
   }
 }
 

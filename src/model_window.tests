@@ -95,11 +95,11 @@ fn holding_up(starts: [Start], phase: Int) -> Text {
 }
 
 fn killed(starts: [Start]) -> Text {
-  victims = starts.map(start => start.summaries.flat_map(summary => summary.victims))
-  var names = victims.flat_map(each => each).sorted()
+  killed_names = starts.map(start => start.summaries.flat_map(summary => summary.killed_names))
+  var names = killed_names.flat_map(each => each).sorted()
   names.dedup()
   names
-    .map(name => (name, victims.count(each => each.has(name))))
+    .map(name => (name, killed_names.count(each => each.has(name))))
     .sorted_by(row => -row.1)
     .map(((name, count)) => "    {name}: {count.with_noun("start")}\n")
     .join("")

@@ -24,7 +24,7 @@ pub data Transition {
   is_released: Bool = false,
   slowest: Slowest,
   holdouts: List<Task> = [],
-  victims: Set<ScriptId> = Set(),  // The scripts of the tasks that the kill took, dead yet or not.
+  killed_scripts: Set<ScriptId> = Set(),  // Those of the tasks that the kill took, dead yet or not.
   all_tasks: ProofOnly<List<Task>> = proof_only([]),  // Alive or not, since the kernel booted.
 }
 

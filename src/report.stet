@@ -1,12 +1,11 @@
 // Words the result of a rehearsal for the change office.
 import printf
-import ./holders { Holders }
 import ./outcome { Outcome, Transition }
 import ./plan { Plan }
 import ./program { Activity, Micros, Program, ScriptId, endless }
 import ./slowest { Latecomer }
+import ./start_counts { StartCounts }
 import ./task { Delay, Spend, Task }
-import ./victims { Victims }
 import ./window { Stretch, Survey }
 
 pub fn render(program: Program, plan: Plan, outcome: Outcome) -> Text {
@@ -45,9 +44,9 @@ pub fn render_survey(survey: Survey) -> Text {
     out.add("\n")
   }
 
-  add_holders(edit out, "patch", survey.holding_patch)
-  add_holders(edit out, "reversal", survey.holding_reversal)
-  add_victims(edit out, survey.killed)
+  add_start_counts(edit out, "Holding up the patch", survey.holding_patch)
+  add_start_counts(edit out, "Holding up the reversal", survey.holding_reversal)
+  add_start_counts(edit out, "Killed", survey.killed)
   out.add("\nWith --patch-at {show(survey.worst.start)}\n")
   out
 }
@@ -57,19 +56,13 @@ fn show_stretch(stretch: Stretch) -> Text {
   if stretch.starts == 1 { first } else { "{first} to {show(stretch.last)}" }
 }
 
-fn add_holders(edit out: Text, subject: Str, holders: Holders) {
-  listed = holders.list()
-  if not listed.is_empty() { out.add("\nHolding up the {subject}\n") }
-  for holder in listed {
-    out.add("    {holder.name} in {holder.routine}: {holder.starts.with_noun("start")}\n")
-  }
-}
-
-fn add_victims(edit out: Text, victims: Victims) {
-  listed = victims.list()
-  if not listed.is_empty() { out.add("\nKilled\n") }
-  for victim in listed {
-    out.add("    {victim.name}: {victim.starts.with_noun("start")}\n")
+fn add_start_counts(edit out: Text, heading: Str, counts: StartCounts) {
+  rows = counts.list()
+  if not rows.is_empty() { out.add("\n{heading}\n") }
+  for row in rows {
+    out.add("    {row.group.name}")
+    if row.group.routine is some(routine) { out.add(" in {routine}") }
+    out.add(": {row.starts.with_noun("start")}\n")
   }
 }
 

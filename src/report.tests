@@ -178,15 +178,15 @@ test "no kill is hidden, in a window or in the report of any of its starts" {
     expect printed == expected_window_report(world, starts, printed)
 
     for start in starts {
-      victims = start.summaries[0].victims
+      killed_names = start.summaries[0].killed_names
       alone = render(compiled, start.plan, rehearsal.rehearse(compiled, start.plan))
-      expect count_shown_kills(alone) == victims.size
-      expect victims.all(name => printed.contains("\n    {name}: "))
+      expect count_shown_kills(alone) == killed_names.size
+      expect killed_names.all(name => printed.contains("\n    {name}: "))
 
-      if not victims.is_empty() { seen.increment(start.outcome) }
-      if Set.of(victims).size < victims.size { seen.increment("namesakes") }
-      if victims.size > start.summaries[0].tally.killed { seen.increment("yet to die") }
-      if victims.any(name => not worst_of(starts).summaries[0].victims.has(name)) {
+      if not killed_names.is_empty() { seen.increment(start.outcome) }
+      if Set.of(killed_names).size < killed_names.size { seen.increment("namesakes") }
+      if killed_names.size > start.summaries[0].tally.killed { seen.increment("yet to die") }
+      if killed_names.any(name => not worst_of(starts).summaries[0].killed_names.has(name)) {
         seen.increment("not at the worst start")
       }
     }

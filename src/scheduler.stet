@@ -73,8 +73,8 @@ spec fn has_child_for_each_fork() -> Bool {
 }
 
 // Whether the script of every task that has been killed is among these.
-spec fn has_each_victim(victims: Set<ScriptId>) -> Bool {
-  every Task.kill(victim, _) returned _ { victims.has(victim.script) }
+spec fn notes_each_kill(scripts: Set<ScriptId>) -> Bool {
+  every Task.kill(victim, _) returned _ { scripts.has(victim.script) }
 }
 
 // Runs every task up to a time, and switches none.
@@ -140,7 +140,7 @@ pub fn transition(edit kernel: Kernel, program: Program, phase: Phase) -> Transi
   claim result.all_tasks == kernel.tasks + kernel.exited + kernel.set_aside_tasks
   claim if result.is_released { result.ends_with_last_step() }
   claim kernel.horizon <= phase.deadline
-  claim has_each_victim(result.victims)
+  claim notes_each_kill(result.killed_scripts)
   claim before Task.kill(victim, now) { phase.may_kill(program, victim, now) }
 
   Phase { target, start, deadline, .. } = phase
@@ -159,7 +159,7 @@ pub fn transition(edit kernel: Kernel, program: Program, phase: Phase) -> Transi
     invariant record.target == target and record.start == start
     invariant is_settled_from(kernel, index, deadline)
     invariant record.tally.leaves(kernel.pending())
-    invariant has_each_victim(record.victims)
+    invariant notes_each_kill(record.killed_scripts)
 
     if kernel.tasks[index].stack.version == target { continue }
     if kernel.tasks[index].stack.is_safe() {
@@ -196,7 +196,8 @@ fn follow(
   claim is_settled_from(kernel, eldest, phase.deadline)
   claim keeps(old kernel, kernel, eldest, phase.deadline)
   claim record.target == old record.target and record.start == old record.start
-  claim has_each_victim(record.victims) and record.victims.has_all(old record.victims)
+  claim notes_each_kill(record.killed_scripts)
+    and record.killed_scripts.has_all(old record.killed_scripts)
   claim has_child_for_each_fork()
   claim before Task.kill(victim, now) { phase.may_kill(program, victim, now) }
 
@@ -214,7 +215,8 @@ fn follow(
     invariant every each in family { eldest <= each.index and can_go_on(kernel, each) }
     invariant every each in family { is_short_of_kill(kernel.tasks[each.index], program, phase) }
     invariant record.tally.leaves(kernel.pending())
-    invariant has_each_victim(record.victims) and record.victims.has_all(old record.victims)
+    invariant notes_each_kill(record.killed_scripts)
+      and record.killed_scripts.has_all(old record.killed_scripts)
     invariant has_child_for_each_fork()
     invariant every at in eldest..kernel.tasks.size {
       is_settled(kernel.tasks[at], kernel.target, phase.deadline)
@@ -224,7 +226,7 @@ fn follow(
     index = follower.index
     var watch = follower.watch
     pause = take_turn(edit kernel, program, index, phase, edit watch)
-    if kernel.tasks[index].is_killed { record.victims.add(kernel.tasks[index].script) }
+    if kernel.tasks[index].is_killed { record.killed_scripts.add(kernel.tasks[index].script) }
     prove is_settled_from(kernel, index + 1, phase.deadline)
     match pause {
       :forked(script) => {

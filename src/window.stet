@@ -5,13 +5,12 @@
 // start's outcome is kept, as there may be a million of them.
 import ./bystanders
 import ./ending { Ending }
-import ./holders { Holders }
 import ./nudge { Period }
 import ./outcome { Outcome }
 import ./plan { Plan }
 import ./program { Micros, Program, Span }
 import ./rehearsal { Unpatched }
-import ./victims { Victims }
+import ./start_counts { StartCounts }
 
 // It opens at the plan's `patch_at`.
 pub data Window { length: Span, step: Period }
@@ -64,9 +63,9 @@ pub data Stretch { ending: Ending, first: Micros, last: Micros, starts: Int, lon
 pub data Survey {
   worst: Trial,
   stretches: List<Stretch> = [],
-  holding_patch: Holders = Holders.new(),
-  holding_reversal: Holders = Holders.new(),
-  killed: Victims = Victims.new(),
+  holding_patch: StartCounts = StartCounts.new(),
+  holding_reversal: StartCounts = StartCounts.new(),
+  killed: StartCounts = StartCounts.new(),
 }
 
 pub fn survey(program: Program, plan: Plan, window: Window) -> Survey {
@@ -114,10 +113,10 @@ pub fn survey(program: Program, plan: Plan, window: Window) -> Survey {
     trial = Trial.of(program, attempt, outcome)
     if trial.is_worse_than(found.worst) { found.worst = trial }
     add_to_stretch(edit found.stretches, trial, outcome.patch.end - outcome.patch.start)
-    found.holding_patch.add_start(program, outcome.patch.holdouts)
-    found.killed.add_start(program, outcome.patch.victims)
+    found.holding_patch.add_holdouts(program, outcome.patch.holdouts)
+    found.killed.add_killed(program, outcome.patch.killed_scripts)
     if outcome.reversal is some(reversal) {
-      found.holding_reversal.add_start(program, reversal.holdouts)
+      found.holding_reversal.add_holdouts(program, reversal.holdouts)
     }
   }
 

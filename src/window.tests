@@ -63,8 +63,9 @@ test "a patch's holdouts are counted even if it's reversed, and apart from the r
   tasks = reading("a", 1, 6) + reading("b", 4, 30)
   found = surveying(tasks, 4, Plan { limit: 10, reverse_after: 2 })
   expect outline(found) == ["0-0 finishes", "1-1 reversed", "2-3 held up", "4-4 reversed"]
-  expect found.holding_patch.list().map(each => (each.name, each.starts)) == [("a", 3), ("b", 1)]
-  expect found.holding_reversal.list().map(each => (each.name, each.starts)) == [("b", 2)]
+  expect found.holding_patch.list().map(each => (each.group.name, each.starts))
+    == [("a", 3), ("b", 1)]
+  expect found.holding_reversal.list().map(each => (each.group.name, each.starts)) == [("b", 2)]
 }
 
 test "the longest times that can be given don't overflow in a window" {
@@ -83,7 +84,7 @@ test "the killed go by their starts and then by name, and a name of several line
   named: List<Text> = ["a", "a/w", "b", "a-b", "B", "z"]
   names = Frozen.of(Set.of(named))
   found = surveying(tasks, 9, Plan { limit: 10, kill: Kill { names, after: 1 } })
-  expect found.killed.list().map(each => "{each.name} {each.starts}")
+  expect found.killed.list().map(each => "{each.group.name} {each.starts}")
     == ["z 7", "B 3", "a-b 3", "a/w 3", "b 3"]
 }
 
