@@ -1,6 +1,6 @@
 // A bystander is a task that will spend no more time in a replaced routine, and won't fork one that
-// does. It can't hold anything up or be killed, so it only shows in a report's counts. A window's
-// summary doesn't need those, and leaves bystanders out of the program that it tries at each start.
+// does. It can't hold anything up or be killed, so it only shows in a report's counts. The top of
+// window.stet says how a window uses that.
 import ./program { Address, Instruction, Program, endless }
 
 // What some code does. Code that hangs never ends, but doesn't hold anything up.
@@ -20,16 +20,16 @@ pub fn leave_out(program: Program) -> Program {
   for id in program.own_calls(:old).postorder(List.filled_by(program.routines.size, each => each)) {
     routine = program.routines[id]
     if routine.replacement is none {
-      outlook.routines[id] = outlook.scan(program, routine.entry).effect
+      outlook.routines[id] = overall_effect(outlook.reachable_steps(program, routine.entry))
     }
   }
 
   // Children come first, since a child's script is after its parent's.
   var trimmed = copy program
   for id, script in reverse program.scripts {
-    Scan { effect, idle_from } = outlook.scan(program, script.entry)
-    outlook.scripts[id] = effect
-    if idle_from is some(address) { trimmed.code[address] = :exit }
+    steps = outlook.reachable_steps(program, script.entry)
+    outlook.scripts[id] = overall_effect(steps)
+    if bystander_from(steps) is some(address) { trimmed.code[address] = :exit }
   }
 
   for edit instruction in trimmed.code {
@@ -66,14 +66,15 @@ fn steps_inside_patch(program: Program) -> List<Bool> {
 // The effect of each routine's own code and of each script, as far as it's known.
 type Outlook { is_inside: List<Bool>, routines: List<Effect>, scripts: List<Effect> }
 
-// `idle_from` is the first step that's outside any loop, and after all that may hold things up.
-type Scan { effect: Effect, idle_from: Address? }
+type Step { address: Address, effect: Effect, is_in_loop: Bool }
 
-fn Outlook.scan(self, program: Program, entry: Address) -> Scan {
-  var found = Scan { effect: :passes, idle_from: none }
-  var are_endless = List<Bool>(), has_hung = false  // The list is of the loops that are open.
+// The steps of a routine or a script, up to and including the first that hangs.
+fn Outlook.reachable_steps(self, program: Program, entry: Address) -> List<Step> {
+  var steps = List<Step>()
+  var are_endless = List<Bool>()  // It has an item for each loop that's open.
   program.each_instruction(entry, (address, instruction) => {
-    if found.idle_from is none and are_endless.is_empty() { found.idle_from = address }
+    if steps.last()?.effect == :hangs { return }
+    is_in_loop = not are_endless.is_empty()
     effect: Effect = match instruction {
       :enter(_) | :spend(_, _) if @is_inside[address] => :may_hold_up
       :enter(id) => @routines[id]
@@ -87,11 +88,21 @@ fn Outlook.scan(self, program: Program, entry: Address) -> Scan {
       :resume | :leave | :unwind | :jump(_) | :exit => :passes
     }
 
-    if has_hung { return }
-    has_hung = effect == :hangs
-    if effect == :may_hold_up { found = Scan { effect, idle_from: none } }
+    steps.push(Step { address, effect, is_in_loop })
   })
 
-  if has_hung and found.effect == :passes { found.effect = :hangs }
-  found
+  steps
+}
+
+fn overall_effect(steps: [Step]) -> Effect {
+  if steps.any(step => step.effect == :may_hold_up) { return :may_hold_up }
+  if steps.any(step => step.effect == :hangs) { :hangs } else { :passes }
+}
+
+// Where a task becomes a bystander, if it does. That's after each step that may hold things up, and
+// outside any loop, since a loop could take it back to one.
+fn bystander_from(steps: [Step]) -> Address? {
+  last_holding = steps.find_last_where(step => step.effect == :may_hold_up)
+  rest = if last_holding is some(at) { steps[at + 1..] } else { steps }
+  rest.first_where(step => not step.is_in_loop)?.address
 }
