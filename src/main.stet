@@ -100,7 +100,8 @@ fn report_window(compiled: Program, plan: Plan, starts: Window) -> u8 {
 
   survey = window.survey(compiled, plan, starts)
 
-  // Rehearsing it again from boot gives its usual report, down to the tasks in no set order.
+  // The survey leaves tasks out, so the worst start is rehearsed again from boot to get its counts.
+  // That also lists the tasks that are in no set order just as `--patch-at` does.
   worst = Plan { ..plan, patch_at: survey.worst.start }
   details = report.render(compiled, worst, rehearsal.rehearse(compiled, worst))
   io.with_stdout(add => {

@@ -33,13 +33,13 @@ pub fn Unpatched.run_to(edit self, program: Program, until: Span) {
   @now = until
 }
 
-// Leaves out the tasks that wait outside the replaced routines until after `last`. They'd switch at
-// once in any patch or reversal that starts by then.
-pub fn Unpatched.leave_out_idle(edit self, last: Micros) {
+// Leaves out the tasks that are idle through this time, which would switch at once in any patch or
+// reversal that starts by then. The top of window.stet says why.
+pub fn Unpatched.leave_out_idle(edit self, time: Micros) {
   claim @now == old @now
 
-  if not @kernel.tasks.any(task => task.is_idle_through(last)) { return }
-  @kernel = @kernel.with_only(@now, task => not task.is_idle_through(last))
+  if not @kernel.tasks.any(task => task.is_idle_through(time)) { return }
+  @kernel = @kernel.with_only(@now, task => not task.is_idle_through(time))
 }
 
 pub fn Unpatched.rehearse(take self, program: Program, plan: Plan) -> Outcome {

@@ -152,6 +152,7 @@ pub fn Task.is_trapped(self, is_nudged: Bool) -> Bool {
     or @loops.any(each => each.passes_left is none and each.depth > outermost)
 }
 
+// Whether it's outside the replaced routines, and takes no step until after this time.
 pub fn Task.is_idle_through(self, time: Micros) -> Bool { @stack.is_safe() and @clock > time }
 
 // The one trap that a kill doesn't end.

@@ -1,8 +1,18 @@
 // Rehearses a patch from each start in a change window, and sums up the results as it goes.
 //
 // One unpatched kernel is run on from start to start, so the time before the window is only
-// simulated once. It only has the tasks that may hold something up, so its counts mean nothing. No
-// start's outcome is kept, as there may be a million of them.
+// simulated once. No start's outcome is kept, as there may be a million of them.
+//
+// Each task in that kernel takes time at every start, so two kinds are left out of it:
+//
+// - A bystander's script has no more to do with a replaced routine. That's known before anything
+//   runs, so `bystanders.leave_out` rewrites the program, and even a busy one costs nothing.
+// - An idle task may yet enter a replaced routine, but is waiting outside one until every patch and
+//   reversal has begun. Only its clock shows that, so `Unpatched.leave_out_idle` filters the kernel
+//   at each start.
+//
+// Either kind would switch at once, so the verdicts, times, holdouts and kills are the same without
+// them. But each outcome's tally is short, and mustn't be reported.
 import ./bystanders
 import ./ending { Ending }
 import ./nudge { Period }
@@ -93,8 +103,13 @@ pub fn survey(program: Program, plan: Plan, window: Window) -> Survey {
 
   // No start can go better than this, so it only stays the worst if the first one went just so.
   var found = Survey { worst: Trial { start: plan.patch_at, ending: :finishes, severity: 0 } }
+
+  // No patch or reversal begins after this time.
+  all_begun_at = plan.patch_at + window.length + (plan.reverse_after else 0)
+
+  // Only the kernel needs the trimmed code. Reading an outcome takes just the names, which the two
+  // programs share, so that's done with the one that the claims above speak of.
   trimmed = bystanders.leave_out(program)
-  last_transition = plan.patch_at + window.length + (plan.reverse_after else 0)
   var unpatched = Unpatched.boot(trimmed, plan.patch_at)
   for index in 0..window.count_starts() {
     invariant Unpatched.rehearse.calls.size == index
@@ -108,7 +123,7 @@ pub fn survey(program: Program, plan: Plan, window: Window) -> Survey {
 
     attempt = Plan { ..plan, patch_at: plan.patch_at + index * window.step }
     unpatched.run_to(trimmed, attempt.patch_at)
-    unpatched.leave_out_idle(last_transition)
+    unpatched.leave_out_idle(all_begun_at)
     outcome = (copy unpatched).rehearse(trimmed, attempt)
     trial = Trial.of(program, attempt, outcome)
     if trial.is_worse_than(found.worst) { found.worst = trial }

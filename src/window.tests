@@ -98,16 +98,16 @@ test "tasks that spend no time in a replaced routine change nothing in a window,
 }
 
 // Taking each of these tasks through each start would run far past the test's limit.
-test "idle tasks that have built up cost nothing at each start, whatever they did before" {
+test "bystanders and idle tasks that have built up cost nothing at each start, whatever their past" {
   past = each("", "call read\n    run 1us", "fork helper\n    call read\n     run 1us")
-  idling = each(
+  waiting = each(
     "block forever",
     "repeat forever\n    sleep 1ms",
     "call hang\n   call read\n    run 1us",
     "sleep 111ms\n   call read\n    run 1us",  // This wakes after the last start's reversal.
   )
   tasks = "routine hang\n repeat forever\n  block 1ms\n"
-    + "task monitor\n repeat 50000\n  run 1us\n  fork probe\n   {past}\n   {idling}\n"
+    + "task monitor\n repeat 50000\n  run 1us\n  fork probe\n   {past}\n   {waiting}\n"
     + "task stuck\n call read\n  block forever"
   found = surveying(tasks, 50_000, Plan { patch_at: 60_000, limit: 10, reverse_after: 10 })
   expect outline(found) == ["60000-110000 reversed"]
