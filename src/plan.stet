@@ -29,3 +29,13 @@ pub fn Plan.has_nudges(self) -> Bool { @nudge_every is not none }
 
 // When the patch is given up, and any reversal starts.
 pub fn Plan.patch_deadline(self) -> Micros { @patch_at + (@reverse_after else @limit) }
+
+// Only a named task is killed, on time, and only if it's holding up the patch at that instant.
+pub spec fn Plan.may_kill(self, program: Program, victim: Task, now: Micros) -> Bool {
+  @kill is some(kill)
+    and kill.has_name_of(program, victim)
+    and now == @patch_at + kill.after
+    and kill.after <= (@reverse_after else @limit)
+    and victim.holds_up(:new)
+    and victim.is_waiting_at(now)
+}

@@ -45,16 +45,7 @@ pub fn Unpatched.leave_out_idle(edit self, time: Micros) {
 pub fn Unpatched.rehearse(take self, program: Program, plan: Plan) -> Outcome {
   proved require plan.patch_at == @now
   claim result.carries_out(plan)
-
-  // Only a named task is killed, on time, and only if it's holding up the patch at that instant.
-  claim before Task.kill(victim, now) {
-    plan.kill is some(kill)
-      and kill.has_name_of(program, victim)
-      and now == plan.patch_at + kill.after
-      and kill.after <= (plan.reverse_after else plan.limit)
-      and victim.holds_up(:new)
-      and victim.is_waiting_at(now)
-  }
+  claim before Task.kill(victim, now) { plan.may_kill(program, victim, now) }
 
   var kernel = take @kernel
   child_fate: ChildFate = if reversal_needs_children(kernel, program, plan) {
@@ -74,10 +65,9 @@ pub fn Unpatched.rehearse(take self, program: Program, plan: Plan) -> Outcome {
 // Whether a task that holds up the patch may fork, and the patch will be reversed. To find that out
 // in advance, it's tried on a copy of just the tasks that hold it up, which are all that decide it.
 fn reversal_needs_children(kernel: Kernel, program: Program, plan: Plan) -> Bool {
-  proved require kernel.horizon <= plan.patch_at and has_run_from(kernel, 0, plan.patch_at)
-  claim before Task.kill(victim, now) {
-    Phase.patch(plan, :set_aside).may_kill(program, victim, now)
-  }
+  proved require kernel.horizon <= plan.patch_at
+  proved require has_run_from(kernel, 0, plan.patch_at)
+  claim before Task.kill(victim, now) { plan.may_kill(program, victim, now) }
 
   if plan.reverse_after is none { return false }
   may_fork =

@@ -60,7 +60,7 @@ spec fn has_paused(task: Task, pause: Pause, target: Version, deadline: Micros) 
   }
 }
 
-// The rule for a kill that `Unpatched.rehearse` claims, in the terms of one phase.
+// The rule of `Plan.may_kill`, in the terms of one phase.
 pub spec fn Phase.may_kill(self, program: Program, victim: Task, now: Micros) -> Bool {
   @kill is some(kill)
     and kill.has_name_of(program, victim)
