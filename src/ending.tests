@@ -30,32 +30,30 @@ test "an endless sleep is only stuck if no nudge will ever come" {
   expect ending_of("sleep forever", "run 1us", Plan { limit: 10 }) == :stuck
 }
 
-fn kill_of(name: Str, after: Int) -> Kill { Kill { names: Frozen.of(Set.of([name])), after } }
-
 test "a holdout isn't stuck if a kill after the limit would end it" {
   steps = each("run forever", "sleep forever", "repeat forever\n   block 3us")
-  expect ending_of(steps, "run 1us", Plan { limit: 10, kill: kill_of("a", 11) }) == :held_up
-  expect ending_of(steps, "run 1us", Plan { limit: 20, kill: kill_of("a", 11) }) == :finishes
-  expect ending_of(steps, "run 1us", Plan { limit: 10, kill: kill_of("b", 11) }) == :stuck
+  expect ending_of(steps, "run 1us", Plan { limit: 10, kill: Kill(["a"], 11) }) == :held_up
+  expect ending_of(steps, "run 1us", Plan { limit: 20, kill: Kill(["a"], 11) }) == :finishes
+  expect ending_of(steps, "run 1us", Plan { limit: 10, kill: Kill(["b"], 11) }) == :stuck
 }
 
 test "a killed task isn't stuck in its loop, as it will die when its block ends" {
-  plan = Plan { limit: 10, kill: kill_of("a", 5) }
+  plan = Plan { limit: 10, kill: Kill(["a"], 5) }
   expect ending_of("repeat forever\n   block 20us", "run 1us", plan) == :held_up
 }
 
 test "an endless block is stuck, whenever the kill comes" {
-  plan = Plan { limit: 10, kill: kill_of("a", each(5, 10, 11)) }
+  plan = Plan { limit: 10, kill: Kill(["a"], each(5, 10, 11)) }
   expect ending_of("block forever", "run 1us", plan) == :stuck
 }
 
 test "a named child that was forked after the kill can be stuck" {
-  plan = Plan { limit: 10, kill: kill_of("a/c", 5) }
+  plan = Plan { limit: 10, kill: Kill(["a/c"], 5) }
   expect ending_of("run 5us\n  fork c\n   run forever", "run 1us", plan) == :finishes
   expect ending_of("run 6us\n  fork c\n   run forever", "run 1us", plan) == :stuck
 }
 
 test "a named task can be stuck in a reversal, however late the kill" {
-  plan = Plan { limit: 10, reverse_after: 5, kill: kill_of("b", each(3, 8, 100)) }
+  plan = Plan { limit: 10, reverse_after: 5, kill: Kill(["b"], each(3, 8, 100)) }
   expect ending_of("block 6us", "run forever", plan) == :stuck
 }

@@ -76,9 +76,7 @@ fn run(options: Options) -> u8 {
     limit: options.limit.micros(),
     nudge_every: Period.of(options.nudge_every.micros()),
     reverse_after: options.reverse_after?.micros(),
-    kill: options.kill_after.map(after => {
-      Kill { names: Frozen.of(Set.of(options.kill)), after: after.micros() }
-    }),
+    kill: options.kill_after.map(after => Kill(options.kill, after.micros())),
     slowest: options.slowest,
   }
 

@@ -7,6 +7,10 @@ import ./task { Task }
 // the names.
 pub data Kill { names: Frozen<Set<Text>>, after: Length }
 
+pub fn Kill.new(names: [Text], after: Length) -> Kill {
+  Kill { names: Frozen.of(Set.of(names)), after }
+}
+
 pub fn Kill.is_for(self, program: Program, task: Task) -> Bool {
   @names.has(program.scripts[task.script].name)
 }

@@ -147,7 +147,7 @@ test "a patch that finishes at the instant of its reversal isn't reversed" {
 
 // The same plan, with a kill after this many seconds.
 fn killing(names: [Text], seconds: Int, plan: Plan = Plan { limit: 60 * second }) -> Plan {
-  Plan { ..plan, kill: Kill { names: Frozen.of(Set.of(names)), after: seconds * second } }
+  Plan { ..plan, kill: Kill(names, seconds * second) }
 }
 
 test "a running or sleeping task dies at the kill, which is timed from the start of the patch" {
@@ -333,8 +333,7 @@ test "the longest times that can be given don't overflow" {
 
 test "the latest kill that can be given doesn't overflow" {
   most = 1 << 60
-  kill = Kill { names: Frozen.of(Set.of(["a"])), after: most }
-  plan = Plan { patch_at: most, limit: most, nudge_every: most, kill }
+  plan = Plan { patch_at: most, limit: most, nudge_every: most, kill: Kill(["a"], most) }
   looping = "task a\n call read\n  repeat forever\n   {each("sleep", "run")} {most}us"
   expect patching(looping, plan).end == 2 * most
 }

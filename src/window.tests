@@ -81,9 +81,8 @@ test "the longest times that can be given don't overflow in a window" {
 test "the killed go by their starts and then by name, and a name of several lines counts once" {
   workers = "task a\n" + " fork w\n  call read\n   run 4us\n".repeat(2)
   tasks = ["b", "a-b", "B"].map(name => reading(name, 1, 5)).join("") + reading("z", 1, 9) + workers
-  named: List<Text> = ["a", "a/w", "b", "a-b", "B", "z"]
-  names = Frozen.of(Set.of(named))
-  found = surveying(tasks, 9, Plan { limit: 10, kill: Kill { names, after: 1 } })
+  kill = Kill(["a", "a/w", "b", "a-b", "B", "z"], 1)
+  found = surveying(tasks, 9, Plan { limit: 10, kill })
   expect found.killed.list().map(each => "{each.group.name} {each.starts}")
     == ["z 7", "B 3", "a-b 3", "a/w 3", "b 3"]
 }

@@ -126,14 +126,14 @@ pub fn random_plan(edit rng: Rng) -> Plan {
 pub fn plan_with_kill(edit rng: Rng, world: World) -> Plan {
   var known = List<Text>()
   for index, script in world.tasks { add_names(edit known, "t{index}", script) }
-  var names = Set.of([known[rng.below(known.size)]])
+  var names: List<Text> = [known[rng.below(known.size)]]
   for name in known {
-    if rng.chance(0.5) { names.add(name) }
+    if rng.chance(0.5) { names.push_unique(name) }
   }
 
   plan = random_plan(edit rng)
   after = rng.between(1, if rng.chance(0.5) { 6 } else { plan.limit + 5 })
-  Plan { ..plan, kill: Kill { names: Frozen.of(names), after } }
+  Plan { ..plan, kill: Kill(names, after) }
 }
 
 fn add_names(edit names: List<Text>, name: Str, list: [Step]) {
