@@ -3,7 +3,7 @@ import ./helpers { program_of }
 import ./outcome { Transition }
 import ./plan { Plan }
 import ./rehearsal
-import ./worlds { plan_for, random_world, world_of_daemons, world_of_servers }
+import ./worlds { Kind, plan_for, world_for }
 
 // All that a window uses of a patch or a reversal, and more of each holdout.
 fn gist(compiled: Program, plan: Plan, transition: Transition) -> List<Text> {
@@ -28,12 +28,7 @@ test "leaving out the bystanders changes no verdict, time, holdout or kill" {
   has_kill = each(false, true)
   for seed in 0..6000 {
     var rng = random.new(seed)
-    world = match seed % 3 {
-      0 => random_world(edit rng)
-      1 => world_of_daemons(edit rng)
-      else => world_of_servers(edit rng)
-    }
-
+    world = world_for(edit rng, seed, Kind.all)
     plan = plan_for(edit rng, world, has_kill)
     whole = program_of(world.text())
     trimmed = leave_out(whole)

@@ -3,15 +3,16 @@
 import ./model { Summary, modeled }
 import ./model_report { expected_report, show, verdict }
 import ./plan { Plan }
+import ./window { Window }
 import ./worlds { World }
 
 const best_to_worst: List<Text> = ["finishes", "reversed", "held up", "stuck"]
 
 pub data Start { plan: Plan, summaries: List<Summary>, outcome: Text }
 
-pub fn modeled_starts(world: World, plan: Plan, length: Int, step: Int) -> List<Start> {
+pub fn modeled_starts(world: World, plan: Plan, span: Window) -> List<Start> {
   var starts = List<Start>(), alone = plan
-  while alone.patch_at <= plan.patch_at + length {
+  while alone.patch_at <= plan.patch_at + span.length {
     summaries = modeled(world, alone)
     outcome = match summaries.map(summary => verdict(alone, summary)) {
       [patch] if patch.starts_with("finishes") => "finishes"
@@ -21,7 +22,7 @@ pub fn modeled_starts(world: World, plan: Plan, length: Int, step: Int) -> List<
     }
 
     starts.push(Start { plan: alone, summaries, outcome })
-    alone.patch_at += step
+    alone.patch_at += span.step
   }
 
   starts

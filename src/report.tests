@@ -7,8 +7,9 @@ import ./model { Summary, modeled }
 import ./model_report { expected_report }
 import ./model_window { expected_window_report, modeled_starts, worst_of }
 import ./rehearsal { Unpatched }
-import ./window { Window }
-import ./worlds { World, plan_for, plan_with_kill, random_plan, random_world, world_of_servers }
+import ./worlds {
+  World, plan_for, plan_with_kill, random_plan, random_window, random_world, world_for,
+}
 
 // Checks the report with every latecomer, and with just a few. Returns the model's results.
 fn compare(world: World, plan: Plan) -> List<Summary> {
@@ -69,7 +70,7 @@ test "a rehearsal with a kill agrees with the model, in cases of every kind" {
   var seen = Map<Text, Int>()
   for seed in 0..10_000 {
     var rng = random.new(seed)
-    world = if seed % 4 == 0 { world_of_servers(edit rng) } else { random_world(edit rng) }
+    world = world_for(edit rng, seed, [:servers, :plain, :plain, :plain])
     plan = plan_with_kill(edit rng, world)
     summaries = compare(world, plan)
     for kind in kinds_of_kill(plan, summaries[0]) { seen.increment(kind) }
@@ -140,11 +141,11 @@ test "a window's report agrees with the model, which tries each start alone" {
     var rng = random.new(seed)
     world = random_world(edit rng)
     plan = plan_for(edit rng, world, has_kill)
-    span = Window { length: rng.below(25), step: rng.between(1, 6) }
+    span = random_window(edit rng)
     compiled = program_of(world.text())
     survey = window.survey(compiled, plan, span)
     printed = window_report(compiled, plan, survey)
-    starts = modeled_starts(world, plan, span.length, span.step)
+    starts = modeled_starts(world, plan, span)
     expect printed == expected_window_report(world, starts, printed)
 
     if survey.worst.start > plan.patch_at { seen.increment(worst_of(starts).outcome) }
@@ -169,12 +170,12 @@ test "no kill is hidden, in a window or in the report of any of its starts" {
   var seen = Map<Text, Int>()
   for seed in 0..1000 {
     var rng = random.new(seed)
-    world = world_of_servers(edit rng)
+    world = world_for(edit rng, seed, [:servers])
     plan = plan_with_kill(edit rng, world)
-    span = Window { length: rng.below(25), step: rng.between(1, 6) }
+    span = random_window(edit rng)
     compiled = program_of(world.text())
     printed = window_report(compiled, plan, window.survey(compiled, plan, span))
-    starts = modeled_starts(world, plan, span.length, span.step)
+    starts = modeled_starts(world, plan, span)
     expect printed == expected_window_report(world, starts, printed)
 
     for start in starts {

@@ -2,7 +2,7 @@
 import random
 import ./helpers { program_of }
 import ./plan { Plan }
-import ./worlds { random_plan, random_world, world_of_daemons }
+import ./worlds { random_plan, world_for }
 
 const second = 1_000_000
 const graph = "routine read\nreplace read\n"
@@ -50,7 +50,7 @@ test "a patch or a reversal that finishes early takes the same work, however lon
   var finished = Map<Version, Int>()
   for seed in 0..5000 {
     var rng = random.new(seed)
-    world = if seed % 2 == 0 { random_world(edit rng) } else { world_of_daemons(edit rng) }
+    world = world_for(edit rng, seed, [:plain, :daemons])
     compiled = program_of(world.text())
     var plan = random_plan(edit rng)
     plan.reverse_after = plan.limit

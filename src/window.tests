@@ -1,7 +1,7 @@
 import random
 import ./helpers { program_of }
 import ./plan { Kill, Plan }
-import ./worlds { plan_for, random_world, with_crowds, world_of_servers }
+import ./worlds { plan_for, random_window, with_crowds, world_for }
 
 // Surveys a patch of `read`, from each microsecond of a window.
 fn surveying(tasks: Str, length: Span, plan: Plan = Plan { limit: 10 }) -> Survey {
@@ -88,10 +88,11 @@ test "the killed go by their starts and then by name, and a name of several line
 }
 
 test "tasks that spend no time in a replaced routine change nothing in a window, and cost nothing" {
-  var rng = random.new(each(0..1000))
-  world = if rng.chance(0.25) { world_of_servers(edit rng) } else { random_world(edit rng) }
+  seed = each(0..1000)
+  var rng = random.new(seed)
+  world = world_for(edit rng, seed, [:servers, :plain, :plain, :plain])
   plan = plan_for(edit rng, world, each(false, true))
-  span = Window { length: rng.below(25), step: rng.between(1, 6) }
+  span = random_window(edit rng)
   expect survey(program_of(with_crowds(edit rng, world).text()), plan, span)
     == survey(program_of(world.text()), plan, span)
 }

@@ -2,6 +2,7 @@
 // nudges and deadlines often fall on the same instant.
 import random { Rng }
 import ./plan { Kill, Plan }
+import ./window { Window }
 
 // Where a step is in the scenario's text. It's 0 until that has been written.
 pub type Line = Int
@@ -39,7 +40,7 @@ pub fn random_world(edit rng: Rng) -> World {
 }
 
 // The same, but each task's steps go to a child that's started from inside a routine, and unwinds.
-pub fn world_of_daemons(edit rng: Rng) -> World {
+fn world_of_daemons(edit rng: Rng) -> World {
   var world = World { ..random_world(edit rng), lines: [] }
   for edit script in world.tasks {
     daemon = Step.fork("daemon", [Step.unwind] + script, 0)
@@ -51,7 +52,7 @@ pub fn world_of_daemons(edit rng: Rng) -> World {
 }
 
 // The same, but each task's steps go to children that it forks, every so often, inside a routine.
-pub fn world_of_servers(edit rng: Rng) -> World {
+fn world_of_servers(edit rng: Rng) -> World {
   var world = World { ..random_world(edit rng), lines: [] }
   for edit script in world.tasks {
     serving = Step.repeat(rng.between(1, 4), [spend(edit rng), :fork("worker", script, 0)])
@@ -60,6 +61,17 @@ pub fn world_of_servers(edit rng: Rng) -> World {
 
   world.write()
   world
+}
+
+pub type Kind = plain | daemons | servers
+
+// The world that a test draws, when its seeds take these kinds in turn.
+pub fn world_for(edit rng: Rng, seed: Int, kinds: [Kind]) -> World {
+  match kinds[seed % kinds.size] {
+    :plain => random_world(edit rng)
+    :daemons => world_of_daemons(edit rng)
+    :servers => world_of_servers(edit rng)
+  }
 }
 
 // Adds more children than could ever be followed, all over a world's scripts. None of them spends
@@ -147,6 +159,10 @@ fn add_names(edit names: List<Text>, name: Str, list: [Step]) {
 // The plan that a test draws, when it runs once with a kill and once without.
 pub fn plan_for(edit rng: Rng, world: World, has_kill: Bool) -> Plan {
   if has_kill { plan_with_kill(edit rng, world) } else { random_plan(edit rng) }
+}
+
+pub fn random_window(edit rng: Rng) -> Window {
+  Window { length: rng.below(25), step: rng.between(1, 6) }
 }
 
 // A routine's own code only calls later routines, so it never recurses.

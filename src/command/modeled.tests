@@ -5,7 +5,7 @@ import ../model
 import ../model_report { expected_report }
 import ../model_window { expected_window_report, modeled_starts, worst_of }
 import ../plan { Plan }
-import ../worlds { plan_for, random_world }
+import ../worlds { plan_for, random_window, random_world }
 import ./tool { refusal, with_tool }
 
 fn options_for(plan: Plan) -> Text {
@@ -63,11 +63,11 @@ test "a window agrees with the model, and ends as its worst start does alone" wi
       world = random_world(edit rng)
       if world.new_code.is_empty() { continue }
       plan = plan_for(edit rng, world, has_kill)
-      (length, step) = (rng.below(25), rng.between(1, 6))
+      span = random_window(edit rng)
       write_file("s", world.text())
-      result = run_command("s {options_for(plan)} --window {length}us --step {step}us")
+      result = run_command("s {options_for(plan)} --window {span.length}us --step {span.step}us")
 
-      starts = modeled_starts(world, plan, length, step)
+      starts = modeled_starts(world, plan, span)
       worst = worst_of(starts)
       outcomes.add(worst.outcome)
       alone = run_command("s {options_for(worst.plan)}")
