@@ -1,5 +1,5 @@
-// A plain model of a window, written from the ticket. It runs the model from boot for each start,
-// keeps every result, and shares no code with the real survey.
+// A plain model of a window, as README.md and NOTES.md describe it. It runs the model from boot for
+// each start, keeps every result, and shares no code with the real survey.
 import ./model { Summary, modeled }
 import ./model_report { expected_report, show, verdict }
 import ./plan { Plan }

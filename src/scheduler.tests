@@ -34,7 +34,7 @@ test "a child that has switched isn't followed to the limit, long after the patc
   advance(edit kernel, compiled, 0)
   phase = Phase.patch(Plan { limit: 600 * second }, :set_aside)
   expect transition(edit kernel, compiled, phase).end == second
-  expect kernel.tasks.size < 20
+  expect kernel.tasks.size == 1
 }
 
 // Moves a copy of the kernel's tasks, and returns how far each one that's left has been run.

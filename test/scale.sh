@@ -46,23 +46,6 @@ expect_line '6,000,000 forked on it'
 expect_line '5,999,990 switched later'
 expect_line '11 still on the old code'
 
-# A patch that finishes in a second, with a year's limit, beside a server that never stops forking.
-cat > daemon <<END
-routine exec
-replace exec
-task init
-  call exec
-    run 1s
-    fork server
-      unwind
-      repeat forever
-        run 100us
-        fork session
-          run 1ms
-END
-"$PROGRAM" daemon --limit 8760h > out
-expect_line 'The patch finishes in 1s.'
-
 # The most starts that a window can have, an hour after booting. Running the server's 3,600,000
 # forks again for each start would take days.
 cat > requests <<END

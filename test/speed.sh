@@ -178,7 +178,27 @@ Patching, from 15552000s to 15552032.000004s
         longest delay: blocked for 12us in io_schedule (tasks.txt:8)
 END
 
-# The same server with no window. Its requests live for an hour, so following them takes gigabytes.
+# The rest check that a longer limit adds no work to a patch that finishes early.
+
+# A patch that finishes in a second, with a year's limit, beside a server that never stops forking.
+cat > daemon.txt <<END
+routine exec
+replace exec
+task init
+  call exec
+    run 1s
+    fork server
+      unwind
+      repeat forever
+        run 100us
+        fork session
+          run 1ms
+END
+"$PROGRAM" daemon.txt --limit 1s > report
+grep -qx 'The patch finishes in 1s.' report
+expect_report 0 daemon.txt --limit 8760h < report
+
+# The server of mount.txt, with requests that live for an hour. Following them takes gigabytes.
 sed 's/block 10m/block 1h/; s/run 1ms/sleep 1h/' mount.txt > slow-mount.txt
 "$PROGRAM" slow-mount.txt --limit 1h > report
 grep -qx 'The patch finishes in 3600s.' report
