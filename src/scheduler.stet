@@ -14,7 +14,7 @@ import ./nudge { Nudger, Period }
 import ./outcome { Tally, Transition, is_held }
 import ./plan { Kill, Plan }
 import ./program { Micros, Program, ScriptId, Version }
-import ./slowest { Departure, Latecomer, Slowest }
+import ./slowest { Departure, Slowest }
 import ./task { Pause, Task, Watch }
 
 // A patch or a reversal that's to be carried out.

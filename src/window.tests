@@ -98,7 +98,7 @@ test "tasks that spend no time in a replaced routine change nothing in a window,
 }
 
 // Taking each of these tasks through each start would run far past the test's limit.
-test "bystanders and idle tasks that have built up cost nothing at each start, whatever their past" {
+test "bystanders and idle tasks cost nothing at each start, whatever they did before" {
   past = each("", "call read\n    run 1us", "fork helper\n    call read\n     run 1us")
   waiting = each(
     "block forever",
