@@ -30,15 +30,13 @@ None.
 - A replacement's steps are all of its code. One that has none takes no time.
 - A routine's own code can't lead back to it. A script can nest a routine inside itself.
 - A script's top level may call any routine, even a helper that only a `replace` line names.
-- A time is rounded down to the microsecond, and has to be at least 1us.
-- An endless loop is refused if it would take no time on one of the versions.
+- A step's time has to be at least 1us.
 
 ### A rehearsal
 - Only the replaced routines are "affected". Their callers and callees aren't. If a routine is
   inlined, the patch has to replace the routines that it's inlined into.
 - A task is checked at the start, and at the instant its last replaced routine returns. A kernel
   that polls its tasks will finish later, by up to its polling period or more.
-- Tasks only affect each other by forking.
 - At one instant, the tasks' steps come first, then a nudge and the steps that it sets off, then the
   kill, and then the start of a patch or a reversal, or the limit. So a patch at 0s finds each task
   in its first wait, and one that finishes just at the limit or at `--reverse-after` has finished.
@@ -47,12 +45,6 @@ None.
   restarted.
 
 ### A report
-- "Will never switch" is said of just those holdouts that are already in an endless wait or loop
-  inside a replaced routine, and not of one that would reach it after the limit. While nudges are
-  on, `sleep forever` isn't endless. For a task that has been killed, or a named one whose kill
-  would come after the patch's time ran out, only `block forever` is.
-- "Not rehearsed" lists the replaced routines that no script or old code leads to. It doesn't ask
-  whether a call is reached, and doesn't change the exit code.
 - The last tasks to leave are listed latest first. Ties among them, and all the holdouts, go by the
   order of their `task` or `fork` lines and then by fork time. Children that one line forks at one
   instant are in no set order.

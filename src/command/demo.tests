@@ -1,5 +1,5 @@
 // The examples in README.md.
-import server/scenarios { run_command }
+import server/scenarios { read_file, run_command, write_file }
 import ../main
 
 const demo: [(Str, [u8])] = embed "../../demo/"
@@ -70,5 +70,14 @@ test "the demo does what README.md says" with scenarios {
       With --patch-at 20s
       The patch hasn't finished after 30s: it's held up by 1 task.
       """)
+  })
+}
+
+test "the demo's journal fix passes if its tasks are cut short, as README.md warns" with scenarios {
+  scenarios.run(main.main, autostart: false, files: demo, () => {
+    tasks = read_file("tasks.txt") else panic("the demo has tasks.txt")
+    write_file("cut.txt", tasks.lines().first_items(34).join("\n"))
+    passed = run_command("kernel.txt cut.txt journal-fix.txt")
+    expect passed.exit_code == 0 and passed.stdout.starts_with("The patch finishes in 0s.\n\n")
   })
 }
