@@ -13,6 +13,7 @@ pub type StartCounts { starts: Map<Group, Int> = Map() }
 pub fn StartCounts.new() -> StartCounts { StartCounts {} }
 
 pub fn StartCounts.add_holdouts(edit self, program: Program, holdouts: [Task]) {
+  if holdouts.is_empty() { return }
   var groups = Set<Group>()
   for holdout in holdouts {
     outermost = holdout.stack.frames.first_where(frame => frame.version is not none)
@@ -27,6 +28,7 @@ pub fn StartCounts.add_holdouts(edit self, program: Program, holdouts: [Task]) {
 }
 
 pub fn StartCounts.add_killed(edit self, program: Program, scripts: Set<ScriptId>) {
+  if scripts.is_empty() { return }
   var groups = Set<Group>()
   for script in scripts { groups.add(Group { name: program.scripts[script].name }) }
   @add_start(groups)
